@@ -1,0 +1,29 @@
+// A small cast, and short ways to write its conversations, for the other tests.
+import ./journal { Entry, EntryId, Journal, ProposalNumber, Response, VoiceId }
+import ./words { Words }
+
+pub const cautious: VoiceId = 0
+pub const restless: VoiceId = 1
+pub const tender: VoiceId = 2
+
+pub fn journal_of(entries: [Entry]) -> Journal {
+  var journal = Journal("Should I move?", ["Cautious", "Restless", "Tender"])
+  for entry in entries { journal.record(entry) }
+  journal
+}
+
+pub fn says(voice: VoiceId, take words: Words) -> Entry { Entry { voice, act: :statement(words) } }
+
+pub fn proposes(voice: VoiceId, proposal: ProposalNumber, take words: Words) -> Entry {
+  Entry { voice, act: :wording(proposal, words) }
+}
+
+pub fn responds(voice: VoiceId, to: EntryId, take response: Response) -> Entry {
+  Entry { voice, act: :response(to, response) }
+}
+
+pub fn agrees(voice: VoiceId, to: EntryId) -> Entry { responds(voice, to, :agree(none)) }
+
+pub fn objects(voice: VoiceId, to: EntryId, take words: Words = "No.") -> Entry {
+  responds(voice, to, :object(words))
+}
