@@ -54,6 +54,14 @@ pub type Journal {
     if entry.act is :response(to, _) { to < id }
   }
 
+  // Only another voice can answer an objection, and only its own voice can withdraw it.
+  claim every entry in @entries {
+    if entry.act is :response(to, response) and @entries.get(to) is some(line) {
+      (if line.is_objection() and response.is_reply() { entry.voice != line.voice })
+        and (if response is :withdraw { entry.voice == line.voice })
+    }
+  }
+
   // Nothing that has been recorded is ever changed or removed.
   claim every method {
     @question == old @question
@@ -127,4 +135,12 @@ pub fn Journal.last_response(
       and to == line
       and is_wanted(response)
   )
+}
+
+pub fn Journal.last_reply(self, voice: VoiceId, line: EntryId) -> EntryId? {
+  @last_response(voice, line, response => response.is_reply())
+}
+
+pub fn Journal.agrees_with(self, voice: VoiceId, line: EntryId) -> Bool {
+  @last_reply(voice, line) is some(reply) and @entries[reply].act is :response(_, :agree(_))
 }

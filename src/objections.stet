@@ -1,0 +1,55 @@
+// What has become of each objection or condition.
+import ./journal { EntryId, Journal }
+
+// The rule in the spec's terms: another voice has to reply to the objection. A pass isn't a reply,
+// and nor is an edit of the proposal.
+pub spec fn nobody_has_answered(journal: Journal, id: Int) -> Bool {
+  0 <= id < journal.entries.size
+    and journal.entries[id].act is :response(_, :object(_) | :condition(_))
+    and every entry in journal.entries {
+      not (entry.act is :response(to, :agree(_) | :object(_) | :condition(_) | :withdraw)
+        and to == id)
+    }
+}
+
+pub fn is_unanswered(journal: Journal, id: EntryId) -> Bool {
+  require id < journal.entries.size
+  claim result == nobody_has_answered(journal, id)
+
+  journal.entries[id].is_objection()
+    and last_answer(journal, id) is none
+    and not is_withdrawn(journal, id)
+}
+
+pub fn oldest_unanswered(journal: Journal) -> EntryId? {
+  claim if result is some(id) { nobody_has_answered(journal, id) }
+  claim every id in 0..(result else journal.entries.size) { not nobody_has_answered(journal, id) }
+
+  for id in 0..journal.entries.size {
+    invariant every earlier in 0..id { not nobody_has_answered(journal, earlier) }
+
+    if is_unanswered(journal, id) { return id }
+  }
+
+  none
+}
+
+pub fn last_answer(journal: Journal, id: EntryId) -> EntryId? {
+  journal.entries.find_last_where(
+    entry => entry.act is :response(to, response) and to == id and response.is_reply()
+  )
+}
+
+pub fn is_withdrawn(journal: Journal, id: EntryId) -> Bool {
+  journal.entries.any(entry => entry.act is :response(to, :withdraw) and to == id)
+}
+
+// Says whether an objection still divides two voices. It does until its voice withdraws it, or the
+// voice that it was aimed at agrees with it. An objection to a wording isn't counted here, since
+// only its own voice's next reply to that proposal settles it.
+pub fn is_dispute(journal: Journal, id: EntryId) -> Bool {
+  :response(to, :object(_) | :condition(_)) = journal.entries[id].act else return false
+  line = journal.entries[to]
+  if line.act is :wording(_, _) or is_withdrawn(journal, id) { return false }
+  not journal.agrees_with(line.voice, id)
+}
