@@ -1,0 +1,77 @@
+// Where each voice stands on each proposal. A voice replies to a wording and not to a proposal, so
+// an edit leaves every earlier reply behind without having to clear it.
+import ./journal { EntryId, Journal, ProposalNumber, VoiceId }
+import ./objections
+
+pub type Position = accepts | objects(EntryId) | undecided
+
+// The entry is a wording of the proposal, and no later entry is.
+pub spec fn is_latest_wording(journal: Journal, proposal: Int, id: Int) -> Bool {
+  0 <= id < journal.entries.size
+    and journal.entries[id].act is :wording(number, _)
+    and number == proposal
+    and every later in id + 1..journal.entries.size {
+      not (journal.entries[later].act is :wording(other, _) and other == proposal)
+    }
+}
+
+// The voice agreed to this very wording, and hasn't objected or set a condition since.
+pub spec fn has_accepted(journal: Journal, voice: Int, wording: Int) -> Bool {
+  any id, entry in journal.entries {
+    entry.voice == voice
+      and entry.act is :response(to, :agree(_))
+      and to == wording
+      and every later in id + 1..journal.entries.size {
+        not (journal.entries[later].voice == voice
+          and journal.entries[later].act is :response(about, :object(_) | :condition(_))
+          and about == wording)
+      }
+  }
+}
+
+pub fn current_wording(journal: Journal, proposal: Int) -> EntryId? {
+  journal.entries.find_last_where(entry => entry.act is :wording(number, _) and number == proposal)
+}
+
+// Each proposal's number and current wording, in order.
+pub fn all(journal: Journal) -> List<(ProposalNumber, EntryId)> {
+  var found = List<(ProposalNumber, EntryId)>()
+  for proposal in 1..=journal.proposal_count() {
+    wording = current_wording(journal, proposal) else panic("proposal numbers have no gaps")
+    found.push((proposal, wording))
+  }
+
+  found
+}
+
+// Withdrawing an objection isn't accepting, so it leaves the voice undecided.
+pub fn position(journal: Journal, voice: VoiceId, wording: EntryId) -> Position {
+  claim (result is :accepts) == has_accepted(journal, voice, wording)
+
+  reply = journal.last_reply(voice, wording) else return :undecided
+  if not journal.entries[reply].is_objection() { return :accepts }
+  if objections.is_withdrawn(journal, reply) { :undecided } else { :objects(reply) }
+}
+
+pub fn is_agreed(journal: Journal, proposal: Int) -> Bool {
+  claim result == any wording in 0..journal.entries.size {
+    is_latest_wording(journal, proposal, wording)
+      and every voice in 0..journal.voices.size { has_accepted(journal, voice, wording) }
+  }
+
+  // However the proposal stood before, an edit reopens it.
+  claim if journal.entries.last() is some(last)
+      and last.act is :wording(edited, _)
+      and edited == proposal {
+    not result
+  }
+
+  wording = current_wording(journal, proposal) else return false
+  for voice in 0..journal.voices.size {
+    invariant every earlier in 0..voice { has_accepted(journal, earlier, wording) }
+
+    if position(journal, voice, wording) is not :accepts { return false }
+  }
+
+  true
+}
