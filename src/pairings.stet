@@ -1,0 +1,47 @@
+// Which voices have been avoiding each other.
+import ./journal { EntryId, Journal, VoiceId }
+
+// A line, and a voice that it could be replayed to.
+pub data Pairing { listener: VoiceId, line: EntryId }
+
+// How often the listener has replied to the speaker. A pass doesn't count, so dodging a voice keeps
+// that pairing at the front of the queue.
+pub fn reply_count(journal: Journal, listener: VoiceId, speaker: VoiceId) -> Int {
+  journal.entries.count(
+    entry => entry.voice == listener
+      and entry.act is :response(to, response)
+      and response.is_reply()
+      and journal.entries[to].voice == speaker
+  )
+}
+
+pub fn familiarity(journal: Journal, pairing: Pairing) -> Int {
+  reply_count(journal, pairing.listener, journal.entries[pairing.line].voice)
+}
+
+// A tie goes to the first candidate.
+pub fn most_avoided(journal: Journal, candidates: [Pairing]) -> Pairing? {
+  require every candidate in candidates { candidate.line < journal.entries.size }
+  claim (result is none) == candidates.is_empty()
+  claim if result is some(chosen) {
+    candidates.has(chosen)
+      and every other in candidates { familiarity(journal, chosen) <= familiarity(journal, other) }
+  }
+
+  candidates.min_by(candidate => familiarity(journal, candidate))
+}
+
+// Pairs the line with each voice but its own.
+pub fn for_line(journal: Journal, line: EntryId) -> List<Pairing> {
+  require line < journal.entries.size
+  claim every pairing in result {
+    pairing.line == line and pairing.listener != journal.entries[line].voice
+  }
+
+  var pairings = List<Pairing>()
+  for listener in 0..journal.voices.size {
+    if listener != journal.entries[line].voice { pairings.push(Pairing { listener, line }) }
+  }
+
+  pairings
+}
