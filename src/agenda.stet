@@ -1,0 +1,165 @@
+// Chooses the journal's next question.
+import ./journal { EntryId, Journal, VoiceId }
+import ./objections { nobody_has_answered }
+import ./pairings { Pairing }
+import ./proposals
+
+pub type Turn =
+  | opening(VoiceId)     // The voice says where it stands.
+  | reply(Pairing)       // The listener agrees, objects or sets a condition.
+  | reconsider(EntryId)  // The voice that raised this objection stands by it or withdraws it.
+  | floor(VoiceId)       // Nothing is owed, so the voice may add what it likes.
+
+pub fn Turn.voice(self, journal: Journal) -> VoiceId {
+  match self {
+    :opening(voice) | :floor(voice) => voice
+    :reply(pairing) => pairing.listener
+    :reconsider(objection) => journal.entries[objection].voice
+  }
+}
+
+// The turn puts the objection to another voice, or gives the floor to the objector.
+pub spec fn attends_to(journal: Journal, turn: Turn, objection: Int) -> Bool {
+  match turn {
+    :reply(pairing) =>
+      pairing.line == objection and pairing.listener != journal.entries[pairing.line].voice
+    :reconsider(id) => id == objection
+    :opening(_) | :floor(_) => false
+  }
+}
+
+// `quiet_voices` is how many voices in a row have been offered the floor and added nothing. Returns
+// none once they all have, since the decision has then been heard.
+pub fn next_turn(journal: Journal, quiet_voices: Size = 0) -> Turn? {
+  // While an objection is unanswered, the next turn is about it, or about one that's older still.
+  claim every waiting in 0..journal.entries.size {
+    if nobody_has_answered(journal, waiting) {
+      result is some(turn) and any id in 0..waiting + 1 {
+        nobody_has_answered(journal, id) and attends_to(journal, turn, id)
+      }
+    }
+  }
+
+  if objections.oldest_unanswered(journal) is some(objection) {
+    return seek_answer(journal, objection)
+  }
+
+  missing_opening(journal)
+    else objection_for_its_target(journal)
+    else dispute_to_reconsider(journal)
+    else wording_to_weigh(journal)
+    else unheard_statement(journal)
+    else open_floor(journal, quiet_voices)
+}
+
+// When every other voice has passed, the objector chooses between withdrawing the objection and
+// standing by it, which sends it around again.
+fn seek_answer(journal: Journal, objection: EntryId) -> Turn {
+  require objection < journal.entries.size
+  claim attends_to(journal, result, objection)
+
+  round_start = last_stand(journal, objection) else objection
+  var candidates = pairings.for_line(journal, objection)
+    .filter(pairing => not (last_response(journal, pairing) is some(id) and id > round_start))
+
+  // The voice that it was aimed at wins a tie.
+  target = target_of(journal, objection)
+  candidates.sort_by(pairing => pairing.listener != target)
+  reply_turn(journal, candidates) else :reconsider(objection)
+}
+
+fn missing_opening(journal: Journal) -> Turn? {
+  for voice in 0..journal.voices.size {
+    if not journal.entries.any(entry => entry.voice == voice and entry.act is :statement(_)) {
+      return :opening(voice)
+    }
+  }
+
+  none
+}
+
+// A third voice may have answered an objection, but the voice that it was aimed at still hears it.
+fn objection_for_its_target(journal: Journal) -> Turn? {
+  var candidates = List<Pairing>()
+  for line, entry in journal.entries {
+    if not entry.is_objection() { continue }
+    pairing = Pairing { listener: target_of(journal, line), line }
+    if pairing.listener != entry.voice
+        and last_response(journal, pairing) is none
+        and not objections.is_withdrawn(journal, line) {
+      candidates.push(pairing)
+    }
+  }
+
+  reply_turn(journal, candidates)
+}
+
+// An objector gets the last word on an answer. The newest goes first, so that an argument unwinds
+// from its end back to where it began.
+fn dispute_to_reconsider(journal: Journal) -> Turn? {
+  for id in reverse 0..journal.entries.size {
+    if not objections.is_dispute(journal, id) { continue }
+    answer = objections.last_answer(journal, id) else continue
+    if not (last_stand(journal, id) is some(stand) and stand > answer) { return :reconsider(id) }
+  }
+
+  none
+}
+
+// The author of a wording is asked last, so that it has heard the others before it commits.
+fn wording_to_weigh(journal: Journal) -> Turn? {
+  for (_, wording) in proposals.all(journal) {
+    others =
+      pairings.for_line(journal, wording).filter(pairing => is_due_to_weigh(journal, pairing))
+    if reply_turn(journal, others) is some(turn) { return turn }
+
+    author = Pairing { listener: journal.entries[wording].voice, line: wording }
+    if is_due_to_weigh(journal, author) { return :reply(author) }
+  }
+
+  none
+}
+
+// By the time that this is asked, every objection has been answered or withdrawn. So a voice that
+// objected is asked whether it can live with the wording now.
+fn is_due_to_weigh(journal: Journal, pairing: Pairing) -> Bool {
+  id = last_response(journal, pairing) else return true
+  journal.entries[id].act is not :response(_, :agree(_) | :pass)
+}
+
+fn unheard_statement(journal: Journal) -> Turn? {
+  var candidates = List<Pairing>()
+  for line, entry in journal.entries {
+    if entry.act is :statement(_) {
+      candidates += pairings.for_line(journal, line)
+        .filter(pairing => last_response(journal, pairing) is none)
+    }
+  }
+
+  reply_turn(journal, candidates)
+}
+
+// The floor goes around from the voice after the last one to write.
+fn open_floor(journal: Journal, quiet_voices: Size) -> Turn? {
+  if quiet_voices >= journal.voices.size { return none }
+  last = journal.entries.last() else panic("the openings come before the floor")
+  :floor((last.voice + 1 + quiet_voices) % journal.voices.size)
+}
+
+fn reply_turn(journal: Journal, candidates: [Pairing]) -> Turn? {
+  :reply(try pairings.most_avoided(journal, candidates))
+}
+
+fn last_response(journal: Journal, pairing: Pairing) -> EntryId? {
+  journal.last_response(pairing.listener, pairing.line, _ => true)
+}
+
+fn last_stand(journal: Journal, objection: EntryId) -> EntryId? {
+  journal.last_response(journal.entries[objection].voice, objection, response => response is :stand)
+}
+
+// The voice whose line was objected to.
+fn target_of(journal: Journal, objection: EntryId) -> VoiceId {
+  :response(to, _) = journal.entries[objection].act else panic("an objection is a response")
+  journal.entries[to].voice
+}

@@ -1,0 +1,69 @@
+import ./journal { Entry, Response }
+import ./samples {
+  agrees, cautious, journal_of, objects, proposes, responds, restless, says, tender,
+}
+
+// The openings are entries 0 to 2.
+fn opened() -> Journal {
+  journal_of([says(cautious, "Stay."), says(restless, "Go."), says(tender, "Mum is here.")])
+}
+
+fn asks(listener: VoiceId, line: EntryId) -> Turn { :reply(Pairing { listener, line }) }
+
+// Checks that the journal asks this question, and records what the voice does about it.
+fn play(edit journal: Journal, turn: Turn, entry: Entry) {
+  expect next_turn(journal) == turn
+  journal.record(entry)
+}
+
+test "each voice opens, each hears the others, and then the floor goes around" {
+  var journal = journal_of([])
+  for voice in 0..3 { play(edit journal, :opening(voice), says(voice, "Hello.")) }
+  for (listener, line) in [(1, 0), (2, 0), (0, 1), (2, 1), (0, 2), (1, 2)] {
+    play(edit journal, asks(listener, line), agrees(listener, line))
+  }
+
+  expect next_turn(journal, 0) == :floor(tender)
+  expect next_turn(journal, 1) == :floor(cautious)
+  expect next_turn(journal, 2) == :floor(restless)
+  expect next_turn(journal, 3) is none
+}
+
+test "an objection that everyone dodges goes around until its voice withdraws it" {
+  var journal = opened()
+  journal.record(objects(cautious, 2))
+  journal.record(proposes(restless, 1, "Let's talk about something else."))
+  for response in [Response.stand, :withdraw] {
+    play(edit journal, asks(tender, 3), responds(tender, 3, :pass))
+    play(edit journal, asks(restless, 3), responds(restless, 3, :pass))
+    play(edit journal, :reconsider(3), responds(cautious, 3, response))
+  }
+
+  expect next_turn(journal) == asks(cautious, 4)
+}
+
+test "a quarrel draws in the third voice, and then unwinds" {
+  var journal = opened()
+  play(edit journal, asks(restless, 0), objects(restless, 0))
+  play(edit journal, asks(cautious, 3), objects(cautious, 3))
+  play(edit journal, asks(tender, 4), agrees(tender, 4))
+  play(edit journal, asks(restless, 4), responds(restless, 4, :pass))
+  play(edit journal, :reconsider(4), responds(cautious, 4, :stand))
+  play(edit journal, :reconsider(3), responds(restless, 3, :withdraw))
+  expect next_turn(journal) == asks(tender, 1)
+}
+
+test "a proposal goes to the others, back to an objector, and last to its author" {
+  var journal = opened()
+  journal.record(proposes(restless, 1, "Go in May."))
+  play(edit journal, asks(cautious, 3), objects(cautious, 3))
+  play(edit journal, asks(restless, 4), agrees(restless, 4))
+  play(edit journal, asks(tender, 3), agrees(tender, 3))
+  play(edit journal, asks(cautious, 3), responds(cautious, 3, :pass))
+  play(edit journal, asks(restless, 3), agrees(restless, 3))
+  expect next_turn(journal) == asks(tender, 0)
+
+  journal.record(responds(tender, 3, :revisit))
+  play(edit journal, asks(tender, 3), proposes(tender, 1, "Go in June."))
+  expect next_turn(journal) == asks(cautious, 10)
+}
