@@ -44,12 +44,15 @@ pub fn is_withdrawn(journal: Journal, id: EntryId) -> Bool {
   journal.entries.any(entry => entry.act is :response(to, :withdraw) and to == id)
 }
 
-// Says whether an objection still divides two voices. It does until its voice withdraws it, or the
-// voice that it was aimed at agrees with it. An objection to a wording isn't counted here, since
-// only its own voice's next reply to that proposal settles it.
+// Says whether an objection still divides two voices. It does until either side withdraws its line,
+// or the voice that it was aimed at agrees with it. An objection to a wording isn't counted here,
+// since only its own voice's next reply to that proposal settles it.
 pub fn is_dispute(journal: Journal, id: EntryId) -> Bool {
   :response(to, :object(_) | :condition(_)) = journal.entries[id].act else return false
   line = journal.entries[to]
-  if line.act is :wording(_, _) or is_withdrawn(journal, id) { return false }
+  if line.act is :wording(_, _) or is_withdrawn(journal, id) or is_withdrawn(journal, to) {
+    return false
+  }
+
   not journal.agrees_with(line.voice, id)
 }

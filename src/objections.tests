@@ -38,3 +38,11 @@ test "only the two voices in a dispute can end it" {
   journal.record(each(agrees(cautious, 1), responds(restless, 1, :withdraw)))
   expect not is_dispute(journal, 1)
 }
+
+test "nothing is left to dispute once the line that was objected to is withdrawn" {
+  var journal = journal_of([says(cautious, "Stay."), objects(restless, 0), objects(cautious, 1)])
+  expect is_dispute(journal, 2)
+
+  journal.record(responds(restless, 1, :withdraw))
+  expect not is_dispute(journal, 2)
+}
