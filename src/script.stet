@@ -1,0 +1,107 @@
+// Writes the conversation out as a script, followed by where things stand. The journal's own
+// remarks go in a heading, and a voice's words go on a line of their own, after a bar.
+import ./agenda
+import ./journal { EntryId, Journal, ProposalNumber, Response }
+import ./objections
+import ./proposals
+
+pub fn text(journal: Journal) -> Text {
+  var script = "A CHOIR OF ONE\n{journal.question}\nVoices: {journal.voices.join(", ")}\n\n"
+  script += "THE CONVERSATION\n\n"
+  for id in 0..journal.entries.size { script += "{speech(journal, id)}\n" }
+  if agenda.next_turn(journal) is not some(:floor(_)) {
+    script += "(It stops here, with more still to be heard.)\n\n"
+  }
+
+  script + standing(journal)
+}
+
+// The only place where words are shown as a voice's. Prompts replay lines through it too.
+pub fn speech(journal: Journal, id: EntryId) -> Text {
+  entry = journal.entries[id]
+  heading = "[{id + 1}] {journal.voices[entry.voice]} {stage_direction(journal, id)}"
+  if entry.words() is some(words) { "{heading}:\n  | {words}\n" } else { "{heading}.\n" }
+}
+
+fn stage_direction(journal: Journal, id: EntryId) -> Text {
+  match journal.entries[id].act {
+    :statement(_) => "says"
+    :wording(proposal, _) => {
+      is_edit = journal.entries[..id].any(
+        entry => entry.act is :wording(earlier, _) and earlier == proposal
+      )
+      "{if is_edit { "rewords" } else { "puts forward" }} proposal {proposal}"
+    }
+    :response(to, response) => {
+      line = journal.entries[to]
+      subject: Text = match (response, line.act) {
+        (:stand | :withdraw, _) => "its objection"
+        (_, :wording(proposal, _)) => "proposal {proposal}"
+        else => journal.voices[line.voice]
+      }
+
+      "{verb(response)} {subject} [{to + 1}]"
+    }
+  }
+}
+
+table verb(response: Response) -> Str {
+  :agree(_)     => "agrees with"
+  :object(_)    => "objects to"
+  :condition(_) => "sets a condition for"
+  :pass         => "gives no reply to"
+  :stand        => "stands by"
+  :withdraw     => "withdraws"
+  :revisit      => "asks to revisit"
+}
+
+pub fn standing(journal: Journal) -> Text {
+  var agreed = List<Text>(), remaining = List<Text>()
+  for (proposal, wording) in proposals.all(journal) {
+    if proposals.is_agreed(journal, proposal) {
+      agreed.push(speech(journal, wording) + "  Every voice can live with it.\n")
+    } else {
+      remaining.push(open_proposal(journal, wording))
+    }
+  }
+
+  for id, entry in journal.entries {
+    :response(to, _) = entry.act else continue
+    is_open = objections.is_unanswered(journal, id) or objections.is_dispute(journal, id)
+    if is_open and not is_shown_with_proposal(journal, id, to) {
+      remaining.push(speech(journal, to) + indented(open_objection(journal, id)))
+    }
+  }
+
+  "{section("AGREED", agreed)}\n{section("REMAINING DISAGREEMENTS", remaining)}"
+}
+
+fn open_proposal(journal: Journal, wording: EntryId) -> Text {
+  var shown = speech(journal, wording)
+  for voice, name in journal.voices {
+    shown += indented(match proposals.position(journal, voice, wording) {
+      :accepts => "{name} can live with it.\n"
+      :objects(objection) => open_objection(journal, objection)
+      :undecided => "{name} hasn't decided.\n"
+    })
+  }
+
+  shown
+}
+
+fn open_objection(journal: Journal, id: EntryId) -> Text {
+  note = if objections.is_unanswered(journal, id) { "  Nobody has answered this.\n" } else { "" }
+  speech(journal, id) + note
+}
+
+fn is_shown_with_proposal(journal: Journal, objection: EntryId, line: EntryId) -> Bool {
+  journal.entries[line].act is :wording(proposal, _)
+    and proposals.current_wording(journal, proposal) == line
+    and proposals.position(journal, journal.entries[objection].voice, line) == :objects(objection)
+}
+
+fn section(title: Str, items: [Text]) -> Text {
+  "{title}\n\n{if items.is_empty() { "Nothing.\n" } else { items.join("\n") }}"
+}
+
+fn indented(lines: Str) -> Text { lines.lines().map(line => "  {line}\n").join("") }

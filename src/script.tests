@@ -1,0 +1,98 @@
+import ./samples {
+  agrees, cautious, journal_of, objects, proposes, responds, restless, says, tender,
+}
+
+test "the script shows every entry, what's agreed and what isn't" {
+  journal = journal_of([
+    says(cautious, "Stay."),
+    objects(restless, 0, "I'm wilting."),
+    responds(tender, 1, :agree("You are.")),
+    responds(restless, 1, :stand),
+    proposes(restless, 1, "Go."),
+    proposes(tender, 1, "Visit first."),
+    agrees(cautious, 5),
+    agrees(restless, 5),
+    agrees(tender, 5),
+    proposes(restless, 2, "Quit."),
+    agrees(restless, 9),
+    responds(cautious, 9, :condition("Save first.")),
+    responds(tender, 11, :pass),
+  ])
+  expect text(journal) == """
+    A CHOIR OF ONE
+    Should I move?
+    Voices: Cautious, Restless, Tender
+
+    THE CONVERSATION
+
+    [1] Cautious says:
+      | Stay.
+
+    [2] Restless objects to Cautious [1]:
+      | I'm wilting.
+
+    [3] Tender agrees with Restless [2]:
+      | You are.
+
+    [4] Restless stands by its objection [2].
+
+    [5] Restless puts forward proposal 1:
+      | Go.
+
+    [6] Tender rewords proposal 1:
+      | Visit first.
+
+    [7] Cautious agrees with proposal 1 [6].
+
+    [8] Restless agrees with proposal 1 [6].
+
+    [9] Tender agrees with proposal 1 [6].
+
+    [10] Restless puts forward proposal 2:
+      | Quit.
+
+    [11] Restless agrees with proposal 2 [10].
+
+    [12] Cautious sets a condition for proposal 2 [10]:
+      | Save first.
+
+    [13] Tender gives no reply to Cautious [12].
+
+    (It stops here, with more still to be heard.)
+
+    AGREED
+
+    [6] Tender rewords proposal 1:
+      | Visit first.
+      Every voice can live with it.
+
+    REMAINING DISAGREEMENTS
+
+    [10] Restless puts forward proposal 2:
+      | Quit.
+      [12] Cautious sets a condition for proposal 2 [10]:
+        | Save first.
+        Nobody has answered this.
+      Restless can live with it.
+      Tender hasn't decided.
+
+    [1] Cautious says:
+      | Stay.
+      [2] Restless objects to Cautious [1]:
+        | I'm wilting.
+
+    """
+}
+
+test "an edit doesn't hide an unanswered objection to the old wording" {
+  journal = journal_of([
+    proposes(restless, 1, "Go."),
+    objects(cautious, 0, "Too soon."),
+    proposes(restless, 1, "Go!"),
+  ])
+  expect standing(journal).ends_with("    | Too soon.\n    Nobody has answered this.\n")
+}
+
+test "a journal with nothing in it says so" {
+  expect standing(journal_of([])) == "AGREED\n\nNothing.\n\nREMAINING DISAGREEMENTS\n\nNothing.\n"
+}
