@@ -35,11 +35,17 @@ pub fn Response.is_reply(self) -> Bool { self is :agree(_) | :object(_) | :condi
 // A condition counts as an objection everywhere. Only the way that it's shown differs.
 pub fn Entry.is_objection(self) -> Bool { @act is :response(_, :object(_) | :condition(_)) }
 
+pub fn Response.words(self) -> Str? {
+  match self {
+    :agree(some(words)) | :object(words) | :condition(words) => words
+    :agree(none) | :pass | :stand | :withdraw | :revisit => none
+  }
+}
+
 pub fn Entry.words(self) -> Str? {
   match @act {
     :statement(words) | :wording(_, words) => words
-    :response(_, :agree(some(words)) | :object(words) | :condition(words)) => words
-    :response(_, :agree(none) | :pass | :stand | :withdraw | :revisit) => none
+    :response(_, response) => response.words()
   }
 }
 

@@ -1,0 +1,78 @@
+// Reads what the writer types as a voice. The first word says what kind of move it is, so the
+// journal never has to guess at what the rest means.
+import unicode
+import ./journal { ProposalNumber, Response }
+import ./words { Words }
+
+pub type Move =
+  | respond(Response)  // To whichever line the journal is asking about.
+  | say(Words)
+  | propose(Words)
+  | reword(proposal: ProposalNumber, words: Words)
+  | revisit(ProposalNumber)
+
+pub table Problem       | message: Str {
+  unknown_verb          | "Begin with a word that says what this voice is doing."
+  needs_number          | "Give the proposal's number, as in: reword 1 Go in June, or: revisit 1"
+  extra_words           | "That move takes no words, and they'd be lost."
+  conditional_agreement | "That sounds like a condition. If it is, begin with: condition"
+}
+
+// An `agree` that goes on like this would count as an acceptance that the voice didn't mean.
+const conditional_openings: List<Text> = ["if", "only if", "unless", "provided", "as long as"]
+
+pub fn Move.words(self) -> Str? {
+  match self {
+    :say(words) | :propose(words) | :reword(_, words) => words
+    :respond(response) => response.words()
+    :revisit(_) => none
+  }
+}
+
+pub fn parse(line: Str) -> Move {
+  (verb, rest) = split_first_word(line)
+  match verb.lower_ascii().trim_chars(ascii_set(":,.!")) {
+    "agree" => :respond(:agree(agreement_words(rest)))
+    "object" => :respond(:object(words.from_typed(rest)))
+    "condition" => :respond(:condition(words.from_typed(rest)))
+    "pass" => without_words(:respond(:pass), rest)
+    "stand" => without_words(:respond(:stand), rest)
+    "withdraw" => without_words(:respond(:withdraw), rest)
+    "say" => :say(words.from_typed(rest))
+    "propose" => :propose(words.from_typed(rest))
+    "reword" => {
+      (number, wording) = split_first_word(rest)
+      :reword(proposal_number(number), words.from_typed(wording))
+    }
+    "revisit" => {
+      (number, extra) = split_first_word(rest)
+      without_words(:revisit(proposal_number(number)), extra)
+    }
+    else => fail Problem.unknown_verb
+  }
+}
+
+fn split_first_word(line: Str) -> (Str, Str) {
+  unicode.split_prefix_where(unicode.trim(line), c => not c.is_space())
+}
+
+fn agreement_words(rest: Str) -> Words? {
+  if rest.is_empty() { return none }
+  comment = words.from_typed(rest)
+  lowered = comment.lower_ascii()
+  if conditional_openings.any(opening => lowered.starts_with("{opening} ")) {
+    fail Problem.conditional_agreement
+  }
+
+  comment
+}
+
+fn without_words(take move: Move, rest: Str) -> Move {
+  if not rest.is_empty() { fail Problem.extra_words }
+  move
+}
+
+fn proposal_number(word: Str) -> ProposalNumber {
+  number = word.trim_suffix(":").to_int() else fail Problem.needs_number
+  ProposalNumber.of(number) else fail Problem.needs_number
+}

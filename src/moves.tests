@@ -1,0 +1,34 @@
+test "each verb" {
+  expect parse(each("agree", " Agree. ")) == :respond(:agree(none))
+  expect parse("agree, Iffy  but fine.") == :respond(:agree("Iffy  but fine."))
+  expect parse("OBJECT:\tNot yet.") == :respond(:object("Not yet."))
+  expect parse("condition if we save") == :respond(:condition("if we save"))
+  expect parse("pass") == :respond(:pass)
+  expect parse("stand") == :respond(:stand)
+  expect parse("withdraw") == :respond(:withdraw)
+  expect parse("say agree") == :say("agree")
+  expect parse("propose 2 weeks away") == :propose("2 weeks away")
+  expect parse("reword 2: 3 weeks away") == :reword(2, "3 weeks away")
+  expect parse("revisit 2") == :revisit(2)
+}
+
+test "the journal doesn't guess" {
+  expect parse(each("", "yes", "I agree", "agree? Never.", "agreed")) fails Problem.unknown_verb
+  expect parse(each("object", "condition ", "propose", "reword 1")) fails words.Problem.blank
+  expect parse(
+    each("reword Go.", "revisit 0", "revisit 99999999999999999999")
+  ) fails Problem.needs_number
+  expect parse(each("pass for now", "revisit 1 please")) fails Problem.extra_words
+}
+
+test "a conditional yes isn't taken for a yes" {
+  expect parse(
+    each("agree if we save", "agree, ONLY IF we save")
+  ) fails Problem.conditional_agreement
+}
+
+test "a move's words are the ones that were typed" (typed: Words) {
+  if unicode.trim(typed).is_empty() { return }
+  verb = each("object", "condition", "say", "propose", "reword 1")
+  expect parse("{verb} {typed}").words() == unicode.trim(typed)
+}
