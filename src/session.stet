@@ -1,0 +1,107 @@
+// Applies the writer's moves to the journal. The writer never names a voice: a move belongs to the
+// voice whose turn it is.
+import ./agenda { Turn }
+import ./journal { Act, Entry, EntryId, Journal, Response }
+import ./moves { Move }
+import ./objections { nobody_has_answered }
+import ./proposals
+
+pub table Problem  | message: Str {
+  out_of_turn      | "That isn't one of this turn's choices."
+  no_such_proposal | "There's no proposal with that number."
+  same_wording     | "That's the proposal's wording already."
+}
+
+pub type Session { pub readonly journal: Journal, quiet_voices: Size = 0 }
+
+pub fn Session.new(take journal: Journal) -> Session { Session { journal } }
+
+// Returns none once the decision has been heard.
+pub fn Session.turn(self) -> Turn? { agenda.next_turn(@journal, @quiet_voices) }
+
+// Returns the entry that was recorded. Passing on the open floor records none.
+pub fn Session.play(edit self, move: Move) -> EntryId? {
+  // A move adds at most one entry, and a refused move changes nothing.
+  claim if fails { identical(self, old self) }
+  claim if succeeds and result is none {
+    identical(@journal, old @journal) and move is :respond(:pass)
+  }
+
+  claim if succeeds and result is some(id) {
+    id == old @journal.entries.size
+      and @journal.entries == old @journal.entries + [@journal.entries[id]]
+      and (old self).turn() is some(turn)
+      and is_faithful(old @journal, turn, move, @journal.entries[id])
+  }
+
+  // While an objection is unanswered, no voice can reply to or pass on anything but such an
+  // objection.
+  claim if succeeds
+      and result is some(id)
+      and @journal.entries[id].act is :response(to, response)
+      and response is not :revisit {
+    every waiting in 0..id {
+      if nobody_has_answered(old @journal, waiting) { nobody_has_answered(old @journal, to) }
+    }
+  }
+
+  turn = @turn() else panic("no move is read after the session's end")
+  if turn is :floor(_) and move is :respond(:pass) {
+    @quiet_voices += 1
+    return none
+  }
+
+  id = @journal.entries.size
+  @journal.record(Entry { voice: turn.voice(@journal), act: act_for(@journal, turn, move) })
+  @quiet_voices = 0
+  id
+}
+
+// The entry is in the name of the voice that was asked, and has the move's words and no others. If
+// it's a reply, it's the one that the voice gave, to the line that it was asked about.
+spec fn is_faithful(journal: Journal, turn: Turn, move: Move, entry: Entry) -> Bool {
+  entry.voice == turn.voice(journal) and match entry.act {
+    :statement(words) => move is :say(typed) and words == typed
+    :wording(proposal, words) => match move {
+      :propose(typed) => words == typed
+      :reword(edited, typed) => words == typed and proposal == edited
+      else => false
+    }
+    :response(_, :revisit) => move is :revisit(_)
+    :response(to, response) => move is :respond(given) and response == given and match turn {
+      :reply(pairing) => to == pairing.line
+      :reconsider(objection) => to == objection
+      :opening(_) | :floor(_) => false
+    }
+  }
+}
+
+// Only a response uses up the turn. After any other move, the question is still owed.
+fn act_for(journal: Journal, turn: Turn, move: Move) -> Act {
+  match move {
+    :respond(response) =>
+      :response(line_in_question(turn, response) else fail Problem.out_of_turn, response)
+    :say(words) => :statement(words)
+    :propose(words) => :wording(journal.proposal_count() + 1, words)
+    :reword(proposal, words) => {
+      if journal.entries[wording_of(journal, proposal)].words() == words {
+        fail Problem.same_wording
+      }
+
+      :wording(proposal, words)
+    }
+    :revisit(proposal) => :response(wording_of(journal, proposal), :revisit)
+  }
+}
+
+fn line_in_question(turn: Turn, response: Response) -> EntryId? {
+  match turn {
+    :reply(pairing) if response.is_reply() or response is :pass => pairing.line
+    :reconsider(objection) if response is :stand | :withdraw => objection
+    else => none
+  }
+}
+
+fn wording_of(journal: Journal, proposal: Int) -> EntryId {
+  proposals.current_wording(journal, proposal) else fail Problem.no_such_proposal
+}
