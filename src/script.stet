@@ -76,7 +76,7 @@ pub fn standing(journal: Journal) -> Text {
   "{section("AGREED", agreed)}\n{section("REMAINING DISAGREEMENTS", remaining)}"
 }
 
-fn open_proposal(journal: Journal, wording: EntryId) -> Text {
+pub fn open_proposal(journal: Journal, wording: EntryId) -> Text {
   var shown = speech(journal, wording)
   for voice, name in journal.voices {
     shown += indented(match proposals.position(journal, voice, wording) {
@@ -104,4 +104,4 @@ fn section(title: Str, items: [Text]) -> Text {
   "{title}\n\n{if items.is_empty() { "Nothing.\n" } else { items.join("\n") }}"
 }
 
-fn indented(lines: Str) -> Text { lines.lines().map(line => "  {line}\n").join("") }
+pub fn indented(lines: Str) -> Text { lines.lines().map(line => "  {line}\n").join("") }

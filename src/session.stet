@@ -52,7 +52,8 @@ pub fn Session.play(edit self, move: Move) -> EntryId? {
   }
 
   id = @journal.entries.size
-  @journal.record(Entry { voice: turn.voice(@journal), act: act_for(@journal, turn, move) })
+  entry = Entry { voice: turn.voice(@journal), act: act_for(@journal, turn, move) }
+  @journal.record(entry) catch _ { panic("the agenda only asks for entries that fit") }
   @quiet_voices = 0
   id
 }

@@ -1,0 +1,141 @@
+// What the journal says to the writer during a session.
+import ./agenda { Turn }
+import ./journal { EntryId, Journal, VoiceId }
+import ./objections
+import ./pairings { Pairing }
+import ./proposals
+import ./script { indented, speech }
+
+pub const help: Str = """
+  Write as the voice that's being asked. Begin the line with its move:
+    agree [WORDS]      it can live with the line that was replayed
+    object WORDS       it can't
+    condition WORDS    it could, if something changed
+    pass               it gives no reply, which never counts as agreeing
+  When a voice is asked about its own objection:
+    stand              it still objects
+    withdraw           it takes the objection back
+  After the openings, on any turn, without using the turn up:
+    propose WORDS      put forward a proposal, which every voice will be asked about
+    reword N WORDS     edit proposal N, so that every voice has to accept it again
+    revisit N          have this voice asked about proposal N again
+    say WORDS          add a line, which the other voices will hear later
+  As yourself:
+    /status            show what's agreed and what isn't
+    /script            show the conversation so far
+    /end               end the session, and print the script
+    /help              show this
+
+  """
+
+const reply_choices: Str = "agree [WORDS], object WORDS, condition WORDS or pass"
+
+pub fn for_turn(journal: Journal, turn: Turn) -> Text {
+  name = journal.voices[turn.voice(journal)]
+  match turn {
+    :opening(_) => "{name}, where do you stand? Write a line in your own words.\n"
+    :reply(pairing) => match journal.entries[pairing.line].act {
+      :statement(_) => hear_statement(journal, pairing)
+      :wording(proposal, _) => weigh_wording(journal, pairing, proposal)
+      :response(to, _) => hear_objection(journal, pairing, to)
+    }
+    :reconsider(objection) => {
+      news = if objections.is_unanswered(journal, objection) {
+        "nobody has answered you, and we won't move on without you. Do you stand by it?"
+      } else {
+        "you've been answered. Does your objection still stand?"
+      }
+
+      "{with_answers(journal, objection)}{name}, {news}\n(stand or withdraw)\n"
+    }
+    :floor(_) => "{name}, the floor is yours. Is there a way forward, or anything left unsaid?\n(propose WORDS, say WORDS or pass)\n"
+  }
+}
+
+fn hear_statement(journal: Journal, pairing: Pairing) -> Text {
+  name = journal.voices[pairing.listener]
+  speaker = journal.voices[journal.entries[pairing.line].voice]
+  reason = if pairings.familiarity(journal, pairing) == 0 {
+    "you haven't replied to {speaker} yet. What"
+  } else {
+    "what"
+  }
+
+  "{speech(journal, pairing.line)}{name}, {reason} do you say to that?\n({reply_choices})\n"
+}
+
+fn hear_objection(journal: Journal, pairing: Pairing, objected_to: EntryId) -> Text {
+  name = journal.voices[pairing.listener]
+  objector = journal.voices[journal.entries[pairing.line].voice]
+  reason = if objections.is_unanswered(journal, pairing.line) {
+    "{objector} is waiting for an answer"
+  } else {
+    "this was meant for you"
+  }
+
+  var replay = speech(journal, objected_to) + indented(with_answers(journal, pairing.line))
+  var choices: Text = reply_choices
+  if journal.entries[objected_to].act is :wording(proposal, _) {
+    choices += "; you can first reword {proposal} WORDS"
+    if proposals.current_wording(journal, proposal) is some(current) and current != objected_to {
+      replay += speech(journal, current)
+    }
+  }
+
+  "{replay}{name}, {reason}. What do you say to {objector}?\n({choices})\n"
+}
+
+fn weigh_wording(journal: Journal, pairing: Pairing, proposal: Int) -> Text {
+  Pairing { listener, line: wording } = pairing
+  position = proposals.position(journal, listener, wording)
+  is_author = journal.entries[wording].voice == listener
+  replay = match position {
+    :objects(objection) => speech(journal, wording) + indented(with_answers(journal, objection))
+    :accepts | :undecided => if is_author {
+      script.open_proposal(journal, wording)
+    } else {
+      speech(journal, wording)
+    }
+  }
+
+  question: Text = match position {
+    :objects(_) => "you've been answered. Can you live with proposal {proposal} now?"
+    :accepts => "can you still live with proposal {proposal}?"
+    :undecided if is_author => "these are your words. Can you live with them yourself?"
+    :undecided => "can you live with proposal {proposal}?"
+  }
+
+  effect_of_pass = if position is :undecided { "" } else { " to stay as you are" }
+  "{replay}{journal.voices[listener]}, {question}\n({reply_choices}{effect_of_pass})\n"
+}
+
+fn with_answers(journal: Journal, objection: EntryId) -> Text {
+  var shown = speech(journal, objection)
+  for id, entry in journal.entries {
+    if entry.act is :response(to, response) and to == objection and response.is_reply() {
+      shown += indented(speech(journal, id))
+    }
+  }
+
+  shown
+}
+
+// What the newest entry has changed, if that isn't plain from the next question.
+pub fn news(journal: Journal) -> Text? {
+  match (try journal.entries.last()).act {
+    :statement(_) => none
+    :wording(proposal, _) =>
+      "Nobody has accepted this wording of proposal {proposal} yet. Every voice will be asked."
+    :response(to, response) => {
+      :wording(proposal, _) = journal.entries[to].act else return none
+      if response is not :agree(_) or not proposals.is_agreed(journal, proposal) { return none }
+      "Proposal {proposal} is agreed: every voice can live with it. Go on, or /end for the script."
+    }
+  }
+}
+
+pub fn warning_before_end(journal: Journal) -> Text? {
+  objection = try objections.oldest_unanswered(journal)
+  objector = journal.voices[journal.entries[objection].voice]
+  "{objector} is still waiting for an answer. Type /end again to end all the same."
+}

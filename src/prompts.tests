@@ -1,0 +1,66 @@
+import ./agenda
+import ./samples {
+  agrees, cautious, journal_of, objects, proposes, responds, restless, says, tender,
+}
+
+// Restless's proposal is shown as [4].
+fn proposed() -> Journal {
+  journal_of([
+    says(cautious, "Stay."),
+    says(restless, "Go."),
+    says(tender, "Mum is here."),
+    proposes(restless, 1, "Go in May."),
+  ])
+}
+
+fn next_prompt(journal: Journal) -> Text {
+  for_turn(journal, agenda.next_turn(journal) else panic("the floor is still open"))
+}
+
+test "an objection is replayed with what it's about, and with any newer wording" {
+  var journal = proposed()
+  journal.record(objects(cautious, 3, "Too soon."))
+  journal.record(proposes(restless, 1, "Go in June."))
+  expect next_prompt(journal) == """
+    [4] Restless puts forward proposal 1:
+      | Go in May.
+      [5] Cautious objects to proposal 1 [4]:
+        | Too soon.
+    [6] Restless rewords proposal 1:
+      | Go in June.
+    Restless, Cautious is waiting for an answer. What do you say to Cautious?
+    (agree [WORDS], object WORDS, condition WORDS or pass; you can first reword 1 WORDS)
+
+    """
+}
+
+test "an objector is told whether it was answered" {
+  var journal = proposed()
+  for entry in [objects(cautious, 1), responds(restless, 4, :pass), responds(tender, 4, :pass)] {
+    journal.record(entry)
+  }
+
+  expect next_prompt(journal).contains("Cautious, nobody has answered you")
+
+  for entry in [responds(cautious, 4, :stand), responds(tender, 4, :agree("Quite."))] {
+    journal.record(entry)
+  }
+
+  expect next_prompt(journal).contains("    | Quite.\nCautious, you've been answered.")
+}
+
+test "agreement is announced when the last voice accepts, and can be revisited" {
+  var journal = proposed()
+  for voice in [cautious, tender] {
+    journal.record(agrees(voice, 3))
+    expect news(journal) is none
+  }
+
+  expect next_prompt(journal).contains("Restless, these are your words.")
+  journal.record(agrees(restless, 3))
+  expect news(journal) is some(text) and text.starts_with("Proposal 1 is agreed")
+
+  journal.record(responds(tender, 3, :revisit))
+  expect news(journal) is none
+  expect next_prompt(journal).contains("Tender, can you still live with proposal 1?")
+}

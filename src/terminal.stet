@@ -1,0 +1,124 @@
+// Holds the conversation on standard input and output, a whole line at a time.
+import io
+import unicode
+import ./agenda { Turn }
+import ./journal { Journal }
+import ./moves
+import ./prompts
+import ./script
+import ./session as sessions { Session }
+import ./words { Words }
+
+// A line that begins with a slash is the writer speaking to the journal, and is never recorded.
+type Command = help | status | script | end
+
+type Input = text(Text) | command(Command) | closed
+
+pub fn show(lines: Str) {
+  for line in lines.lines() { Console.print(line) }
+}
+
+// Asks again until there's a line that can be used.
+fn read_input(edit reader: io.Reader) -> Input {
+  loop {
+    bytes = reader.read_line() else return :closed
+    line = bytes.utf8() else {
+      show("That line isn't UTF-8 text.")
+      continue
+    }
+
+    name = unicode.trim(line).strip_prefix("/") else return :text(line)
+    if Command.from_name(name.lower_ascii()) is some(command) { return :command(command) }
+    show("The commands are /help, /status, /script and /end.")
+  }
+}
+
+// Asks for the decision and the voices. Returns none if the writer leaves first.
+pub fn begin(edit reader: io.Reader) -> Journal? {
+  show("What are you torn about?")
+  var question = try read_plain_line(edit reader)
+  while question.is_empty() { question = try read_plain_line(edit reader) }
+
+  show("\nWho in you has a say? Name a voice on each line, such as Cautious or Restless.")
+  show("Leave a line empty when they're all here.")
+  var voices = List<Words>()
+  loop {
+    name = try read_plain_line(edit reader)
+    if name.is_empty() {
+      if voices.size >= 2 { return Journal(question, voices) }
+      show(journal.Problem.too_few_voices.message)
+    } else if journal.is_name_taken(voices, name) {
+      show(journal.Problem.name_is_taken.message)
+    } else {
+      voices.push(name)
+    }
+  }
+}
+
+// Returns words, or an empty text for a blank line, or none if the writer leaves.
+fn read_plain_line(edit reader: io.Reader) -> Text? {
+  loop {
+    match read_input(edit reader) {
+      :closed | :command(:end) => return none
+      :command(:help | :status | :script) =>
+        show("First name the decision and the voices, or /end to leave.")
+      :text(line) => return words.from_typed(line) catch problem {
+        if problem is :blank { return "" }
+        show(problem.message)
+        continue
+      }
+    }
+  }
+}
+
+// Goes on until the decision has been heard, or the writer ends the session.
+pub fn converse(edit reader: io.Reader, edit session: Session) {
+  while session.turn() is some(turn) {
+    show("\n{prompts.for_turn(session.journal, turn)}")
+    if not take_turn(edit reader, edit session, turn) { return }
+  }
+
+  show("\nEvery voice has been heard, and none has anything to add.")
+}
+
+// Returns false if the writer ends the session.
+fn take_turn(edit reader: io.Reader, edit session: Session, turn: Turn) -> Bool {
+  var was_warned = false
+  loop {
+    match read_input(edit reader) {
+      :closed => return false
+      :command(:end) => {
+        if was_warned { return false }
+        show(prompts.warning_before_end(session.journal) else return false)
+        was_warned = true
+        continue
+      }
+      :command(:help) => show("\n{prompts.help}")
+      :command(:status) => show("\n{script.standing(session.journal)}")
+      :command(:script) => show("\n{script.text(session.journal)}")
+      :text(line) => play_line(edit session, turn, line) catch problem {
+        message = match problem {
+          words.Problem(p) => p.message
+          moves.Problem(p) => p.message
+          sessions.Problem(p) => p.message
+        }
+
+        show("{message} Nothing was recorded. Try again, or /help.")
+        continue
+      }
+    }
+
+    return true
+  }
+}
+
+fn play_line(edit session: Session, turn: Turn, line: Str) {
+  move: moves.Move = if turn is :opening(_) {
+    :say(words.from_typed(line))
+  } else {
+    moves.parse(line)
+  }
+
+  if session.play(move) is none { return }
+  if prompts.news(session.journal) is some(news) { show("\n{news}") }
+}
