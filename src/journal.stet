@@ -1,5 +1,6 @@
 // The record of a conversation: who said what, in order. It only grows. Everything else, such as
 // what's agreed and whose turn it is, is worked out from it, so nothing can fall out of step.
+import json { Json }
 import unicode
 import ./words { Words }
 
@@ -22,6 +23,8 @@ pub type Response =
   | stand     // The voice stands by its own objection.
   | withdraw  // The voice takes back its own objection.
   | revisit   // The voice wants to be asked about a wording again.
+
+pub Entry is Json
 
 pub table Problem | message: Str {
   too_few_voices  | "A choir needs at least two voices."

@@ -1,5 +1,8 @@
 // These tests run the real main on a simulated machine.
-import server/scenarios { CommandResult, becomes_true, run_command, start_command }
+import server/scenarios {
+  CommandResult, becomes_true, check_all_or_nothing, read_file, run_command, start_command,
+  write_file,
+}
 
 fn with_tool(scene: fn()) { scenarios.run(main, autostart: false, scene) }
 
@@ -33,7 +36,7 @@ test "each question is printed before its answer is read" with scenarios {
 test "a mistake in the setup is explained, and asked again" with scenarios {
   with_tool(() => {
     output = output_for("\nGo?\nCautious\n\n cautious\n/status\nA\u{1b}[D\nRestless\n\n")
-    expect output.lines()[4..8] == [
+    expect output.lines()[6..10] == [
       "A choir needs at least two voices.",
       "There's already a voice with that name.",
       "First name the decision and the voices, or /end to leave.",
@@ -86,4 +89,102 @@ test "a reader that goes away ends the tool with 141" with scenarios {
 
 test "an unknown option is refused" with scenarios {
   with_tool(() => expect run_command("--sing").exit_code == 2)
+}
+
+fn saved_script() -> Text { run_command("j --script").stdout }
+
+test "a session that's put down after every line ends as one that wasn't" with scenarios {
+  with_tool(() => {
+    lines = [
+      "Stay.",
+      "Go.",
+      "propose \"Gö\" \\ now",
+      "condition Save.",
+      "pass",
+      "stand",
+      "agree Yes.",
+      "agree",
+      "agree",
+      "revisit 1",
+      "object No.",
+      "pass",
+      "withdraw",
+    ]
+    _ = run_command("j", input: setup)
+    for line in lines {
+      expect run_command("j", input: line).stdout.starts_with("Picking up where you left off")
+    }
+
+    expect saved_script().contains("[13] ")
+    expect output_for("{setup}{lines.join("\n")}").ends_with(saved_script())
+  })
+}
+
+test "a line is saved before the next question is asked" with scenarios {
+  with_tool(() => {
+    process = start_command("j")
+    process.type_text("{setup}Stay.\n")
+    expect becomes_true(1s, () => process.stdout().contains("Restless, where do you stand?"))
+    process.signal(:kill)
+    expect saved_script().contains("  | Stay.\n")
+  })
+}
+
+test "whatever fails during a save, the journal is the old one or the new one" with scenarios {
+  with_tool(() => {
+    _ = run_command("j", input: "{setup}Stay.\n")
+    check_all_or_nothing("j", input: "Go.\n", reads: ["j --script"])
+  })
+}
+
+test "of two sessions at once, one is saved and the other gets its words back" with scenarios {
+  with_tool(() => {
+    _ = run_command("j", input: setup)
+    sessions = [(start_command("j"), "  | First.\n"), (start_command("j"), "  | Second.\n")]
+    for (process, _) in sessions {
+      expect becomes_true(1s, () => process.stdout().contains("where do you stand?"))
+    }
+
+    for (process, shown) in sessions {
+      process.type_text(shown.trim_prefix("  | "))
+      process.close_input()
+    }
+
+    expect sessions.map(((process, _)) => process.wait_for_exit(1m) else -1).sorted() == [0, 1]
+    for (process, shown) in sessions {
+      expect process.stdout().contains(shown)
+      expect saved_script().contains(shown) == (process.exit_code() == 0)
+      expect process.stderr().contains("changed by something else") == (process.exit_code() == 1)
+    }
+  })
+}
+
+test "a file that isn't a sound journal is left alone" with scenarios {
+  with_tool(() => {
+    _ = run_command("j", input: "{setup}{openings}")
+    sound = read_file("j") else panic("the journal was saved")
+    for damaged in [
+      "",
+      "My diary",
+      sound[..sound.size / 2],
+      sound.replace(`"voice": 1`, `"voice": 2`),
+      sound.replace("Stay.", `\u001b[2J`),
+    ] {
+      write_file("j", damaged)
+      expect run_command("j", input: setup) == CommandResult {
+        exit_code: 1,
+        stderr: "choir: the file isn't a journal, or is damaged, so it was left alone\n",
+      }
+
+      expect read_file("j") == damaged
+    }
+  })
+}
+
+test "--script needs a journal" with scenarios {
+  with_tool(() => {
+    expect run_command("--script").exit_code == 2
+    expect run_command("j --script")
+      == CommandResult { exit_code: 1, stderr: "choir: \"j\": no such file or folder\n" }
+  })
 }

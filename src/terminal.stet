@@ -45,8 +45,10 @@ pub fn begin(edit reader: io.Reader) -> Journal? {
   loop {
     name = try read_plain_line(edit reader)
     if name.is_empty() {
-      if voices.size >= 2 { return Journal(question, voices) }
-      show(journal.Problem.too_few_voices.message)
+      return Journal(question, copy voices) catch problem {
+        show(problem.message)
+        continue
+      }
     } else if journal.is_name_taken(voices, name) {
       show(journal.Problem.name_is_taken.message)
     } else {
@@ -71,11 +73,21 @@ fn read_plain_line(edit reader: io.Reader) -> Text? {
   }
 }
 
-// Goes on until the decision has been heard, or the writer ends the session.
-pub fn converse(edit reader: io.Reader, edit session: Session) {
+// Goes on until the decision has been heard, or the writer ends the session. Each entry is saved
+// before anything more is said.
+pub fn converse<E>(
+  edit reader: io.Reader,
+  edit session: Session,
+  save: fn(Journal) fails E | io.Error,
+) {
   while session.turn() is some(turn) {
     show("\n{prompts.for_turn(session.journal, turn)}")
+    size_before = session.journal.entries.size
     if not take_turn(edit reader, edit session, turn) { return }
+    if session.journal.entries.size > size_before {
+      save(session.journal)
+      if prompts.news(session.journal) is some(news) { show("\n{news}") }
+    }
   }
 
   show("\nEvery voice has been heard, and none has anything to add.")
@@ -119,6 +131,5 @@ fn play_line(edit session: Session, turn: Turn, line: Str) {
     moves.parse(line)
   }
 
-  if session.play(move) is none { return }
-  if prompts.news(session.journal) is some(news) { show("\n{news}") }
+  _ = session.play(move)
 }

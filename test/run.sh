@@ -2,7 +2,7 @@
 # Holds a whole session with the built program, $PROGRAM, in an empty folder.
 set -eu
 
-"$PROGRAM" > out <<'END'
+"$PROGRAM" journal.json > out <<'END'
 Should I move?
 Cautious
 Restless
@@ -39,3 +39,7 @@ REMAINING DISAGREEMENTS
 END
 
 sed -n '/^AGREED$/,$p' out | diff expected -
+
+# The journal was saved, and only its owner can read it.
+"$PROGRAM" journal.json --script | sed -n '/^AGREED$/,$p' | diff expected -
+ls -l journal.json | grep -q '^-rw-------'
