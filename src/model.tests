@@ -1,0 +1,235 @@
+// Plays generated sessions, and checks each rule in NOTES.md against a model that keeps its own
+// tallies as the lines are typed. The model takes only the turns from the program.
+import random
+import ./agenda { Turn }
+import ./journal { Journal }
+import ./moves
+import ./prompts
+import ./proposals
+import ./script
+import ./session { Session }
+
+type Verb = agree | object | condition | pass | stand | withdraw | say | propose | reword | revisit
+type VoiceCount = Int where 2 <= it <= 5
+
+// Line n's words are "words n.", so any that are shown can be traced to the voice that typed them.
+type Line { voice: Int, verb: Verb, about: Int? }
+type Proposal { wording: Int, accepted: Set<Int> = Set(), objections: Map<Int, Int> = Map() }
+
+type Model {
+  voice_count: Int,
+  lines: List<Line> = [],
+  proposals: List<Proposal> = [],
+  unanswered: List<Int> = [],
+  disputes: List<Int> = [],
+  asked: Set<(Int, Int)> = Set(),   // A voice, and a line that it has replied to or passed on.
+  dodged: Set<(Int, Int)> = Set(),  // The same, for passes since the objector last stood by it.
+  replies: Map<(Int, Int), Int> = Map(),
+}
+
+fn Model.add(edit self, line: Line, proposal: Int) {
+  id = @lines.size
+  @lines.push(line)
+  if line.verb is :propose { @proposals.push(Proposal { wording: id }) }
+  if line.verb is :reword { @proposals[proposal - 1] = Proposal { wording: id } }
+  about = line.about else return
+  match line.verb {
+    :agree | :object | :condition => @add_reply(id, about)
+    :pass => {
+      @asked.add((line.voice, about))
+      @dodged.add((line.voice, about))
+    }
+    :stand => @dodged.retain(((_, dodged)) => dodged != about)
+    :withdraw => {
+      @unanswered.retain(other => other != about)
+      @disputes.retain(other => other != about and @lines[other].about != about)
+      for edit each_proposal in @proposals {
+        each_proposal.objections.retain((_, other) => other != about)
+      }
+    }
+    :say | :propose | :reword | :revisit => {}
+  }
+}
+
+fn Model.add_reply(edit self, id: Int, about: Int) {
+  Line { voice, verb, .. } = @lines[id]
+  @asked.add((voice, about))
+  @replies.increment((voice, @lines[about].voice))
+  @unanswered.retain(other => other != about)
+  if verb is :agree {
+    if @lines[about].about is some(target) and @lines[target].voice == voice {
+      @disputes.retain(other => other != about)
+    }
+  } else {
+    @unanswered.push(id)
+    if @lines[about].verb is not :propose | :reword { @disputes.push(id) }
+  }
+
+  for edit proposal in @proposals {
+    if proposal.wording != about { continue }
+    proposal.accepted.retain(other => other != voice)
+    proposal.objections.retain((other, _) => other != voice)
+    if verb is :agree { proposal.accepted.add(voice) } else { proposal.objections[voice] = id }
+  }
+}
+
+fn Model.reply_count(self, listener: Int, line: Int) -> Int {
+  @replies.get((listener, @lines[line].voice)) else 0
+}
+
+fn Model.others(self, line: Int) -> List<Int> {
+  List.filled_by(@voice_count, voice => voice).filter(voice => voice != @lines[line].voice)
+}
+
+fn Model.check_turn(self, turn: Turn?) {
+  if @unanswered.first() is some(objection) {
+    askable = @others(objection).filter(voice => not @dodged.has((voice, objection)))
+    if askable.is_empty() {
+      expect turn is some(:reconsider(id)) and id == objection
+    } else {
+      some(:reply(chosen)) = turn else panic("an objection was passed over")
+      expect chosen.line == objection and askable.has(chosen.listener)
+      expect askable.all(
+        voice => @reply_count(chosen.listener, objection) <= @reply_count(voice, objection)
+      )
+    }
+  }
+
+  for id, line in @lines {
+    for voice in @others(id) {
+      if @asked.has((voice, id)) { continue }
+      if line.verb is :say and turn is some(:reply(chosen)) and @lines[chosen.line].verb is :say {
+        expect @reply_count(chosen.listener, chosen.line) <= @reply_count(voice, id)
+      }
+
+      // Nothing is left unheard by the time that the floor opens.
+      if turn is none | some(:floor(_)) {
+        expect line.verb is not :say and not @proposals.any(proposal => proposal.wording == id)
+      }
+    }
+  }
+}
+
+// Returns the lines whose words are shown, after checking that each is under its own voice's name.
+fn Model.quoted_lines(self, shown: Str) -> List<Int> {
+  var quoted = List<Int>()
+  rows = shown.lines()
+  for at, row in rows {
+    words = row.trim().strip_prefix("| ") else continue
+    id = words.trim_prefix("words ").trim_suffix(".").to_int() else panic("nobody typed {words}")
+    expect rows[at - 1].trim().starts_with("[{id + 1}] Voice{@lines[id].voice} ")
+    quoted.push(id)
+  }
+
+  quoted
+}
+
+fn Model.check_script(self, journal: Journal) {
+  (conversation, some(standing)) =
+    script.text(journal).cut_text("\nAGREED\n") else panic("no heading")
+  (agreed, some(remaining)) =
+    standing.cut_text("\nREMAINING DISAGREEMENTS\n") else panic("no heading")
+  expect @quoted_lines(conversation)
+    == List.filled_by(@lines.size, id => id).filter(id => has_words(@lines[id].verb))
+
+  var expected_agreed = List<Int>(), expected_remaining = Set<Int>()
+  for index, proposal in @proposals {
+    is_agreed = proposal.accepted.size == @voice_count
+    expect proposals.is_agreed(journal, index + 1) == is_agreed
+    if is_agreed {
+      expected_agreed.push(proposal.wording)
+    } else {
+      expected_remaining.add(proposal.wording)
+    }
+
+    expected_remaining.extend(proposal.objections.values())
+  }
+
+  for id in @unanswered + @disputes {
+    expected_remaining.extend([id, @lines[id].about else panic("no target")])
+  }
+
+  expect @quoted_lines(agreed) == expected_agreed
+  expect Set.of(@quoted_lines(remaining)) == expected_remaining
+  expect remaining.count("Nobody has answered this.") == @unanswered.size
+}
+
+fn has_words(verb: Verb) -> Bool {
+  verb is :agree | :object | :condition | :say | :propose | :reword
+}
+
+// Types the move if the turn allows it, and otherwise checks that it's refused.
+fn play(edit session: Session, edit model: Model, turn: Turn, verb: Verb, proposal: Int) {
+  (voice, about): (Int, Int?) = match turn {
+    :opening(voice) | :floor(voice) => (voice, none)
+    :reply(pairing) => (pairing.listener, pairing.line)
+    :reconsider(objection) => (model.lines[objection].voice, objection)
+  }
+
+  prompt = prompts.for_turn(session.journal, turn)
+  expect prompt.lines().any(row => row.starts_with("Voice{voice}, "))
+  quoted = model.quoted_lines(prompt)
+  if about is some(line) { expect quoted.has(line) }
+
+  number = if verb is :reword | :revisit { " {proposal}" } else { "" }
+  words = if has_words(verb) { " words {model.lines.size}." } else { "" }
+  is_allowed = match verb {
+    :agree | :object | :condition => turn is :reply(_)
+    :pass => turn is :reply(_) | :floor(_)
+    :stand | :withdraw => turn is :reconsider(_)
+    :say | :propose => true
+    :reword | :revisit => proposal <= model.proposals.size
+  }
+
+  move = moves.parse("{verb.name}{number}{words}")
+  if not is_allowed {
+    expect session.play(move) fails _
+    return
+  }
+
+  _ = session.play(move)
+  if not (verb is :pass and turn is :floor(_)) { model.add(Line { voice, verb, about }, proposal) }
+}
+
+// Agreeing is likeliest, so that arguments end and proposals get through.
+const likely_verbs: List<Verb> = [
+  :agree,
+  :agree,
+  :agree,
+  :agree,
+  :agree,
+  :pass,
+  :pass,
+  :stand,
+  :withdraw,
+  :object,
+]
+
+test "a session keeps every rule, and can always be brought to its end" (
+  seed: u32,
+  voice_count: VoiceCount,
+) {
+  set_time_limit(120s)
+  var rng = random.new(seed), model = Model { voice_count }
+  var session =
+    Session(Journal("Should I move?", List.filled_by(voice_count, voice => "Voice{voice}")))
+  var step = 0
+  while session.turn() is some(turn) {
+    step += 1
+    expect step < 400
+    model.check_turn(turn)
+    verb: Verb = match turn {
+      :opening(_) => :say
+      _ if step < 70 => rng.choice(if rng.below(3) == 0 { Verb.all[..] } else { likely_verbs[..] })
+        else panic("no verbs")
+      :reconsider(_) => :withdraw
+      else => :pass
+    }
+
+    play(edit session, edit model, turn, verb, 1 + rng.below(2))
+    if step % 5 == 0 { model.check_script(session.journal) }
+  }
+
+  model.check_turn(none)
+  model.check_script(session.journal)
+}
