@@ -19,7 +19,9 @@ pub table Problem       | message: Str {
 }
 
 // An `agree` that goes on like this would count as an acceptance that the voice didn't mean.
-const conditional_openings: List<Text> = ["if", "only if", "unless", "provided", "as long as"]
+const conditional_openings: List<Text> = [
+  "if", "only if", "but only", "unless", "provided", "as long as",
+]
 
 pub fn Move.words(self) -> Str? {
   match self {

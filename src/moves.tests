@@ -23,7 +23,7 @@ test "the journal doesn't guess" {
 
 test "a conditional yes isn't taken for a yes" {
   expect parse(
-    each("agree if we save", "agree, ONLY IF we save")
+    each("agree if we save", "agree, ONLY IF we save", "agree but only for a year")
   ) fails Problem.conditional_agreement
 }
 
