@@ -18,3 +18,32 @@
 4. The journal brings together the voices that have been avoiding each other.
 5. The script has the whole conversation, and hides no disagreement that remains.
 6. Nothing that I wrote is changed or lost afterward.
+
+## Other rules
+- There are at least two voices, and they're fixed once the openings begin. Names that differ only
+  in case are the same name. A voice can't pass on its opening.
+- The journal asks in this order: an unanswered objection, oldest first; a missing opening; an
+  objection that the voice it was aimed at hasn't heard; whether an answered objection still stands;
+  the proposals, in order; statements that a voice hasn't heard; and last the open floor.
+- A pairing is more avoided the fewer times the listener has replied to the speaker. A pass isn't a
+  reply. In a tie an objection goes to the voice that it was aimed at, and otherwise the older line
+  and the voice that was named first win.
+- Any other voice's agreement, objection or condition answers an objection. A pass, a statement, a
+  proposal or an edit doesn't. If everyone passes, the objector withdraws it, or stands by it and
+  has it go around again.
+- An objection remains a disagreement until it's withdrawn, the line that it's about is withdrawn,
+  or the voice that it was aimed at agrees with it. One to a proposal remains until its voice
+  withdraws it or replies to the proposal again, or it has been answered and the proposal edited.
+- A wording's author is asked about it last. A voice whose objection to it was answered or withdrawn
+  is asked again. A voice that passes keeps its position, and isn't asked again until there's an
+  edit or it types `revisit`.
+- Any voice may edit any proposal. Going back to an earlier wording is an edit like any other, and
+  an edit that changes nothing is refused.
+- `agree` followed by "if", "only if", "but only", "unless", "provided" or "as long as" is refused,
+  since it's probably a condition.
+- Words lose the space around them and nothing else. A line that isn't UTF-8, or has a control
+  character other than a tab, is refused. A line that begins with `/` is always a command.
+- With an objection unanswered, `/end` has to be typed twice. The end of the input ends at once.
+- If a save fails, or something else has changed the file, the session prints its script, so that no
+  words are lost, and exits with 1. A file that isn't a sound journal, even an empty one, is left
+  alone, and the exit code is 1.
