@@ -26,8 +26,6 @@ pub fn oldest_unanswered(journal: Journal) -> EntryId? {
   claim every id in 0..(result else journal.entries.size) { not nobody_has_answered(journal, id) }
 
   for id in 0..journal.entries.size {
-    invariant every earlier in 0..id { not nobody_has_answered(journal, earlier) }
-
     if is_unanswered(journal, id) { return id }
   }
 

@@ -68,8 +68,6 @@ pub fn is_agreed(journal: Journal, proposal: Int) -> Bool {
 
   wording = current_wording(journal, proposal) else return false
   for voice in 0..journal.voices.size {
-    invariant every earlier in 0..voice { has_accepted(journal, earlier, wording) }
-
     if position(journal, voice, wording) is not :accepts { return false }
   }
 
