@@ -61,12 +61,16 @@ fn split_first_word(line: Str) -> (Str, Str) {
 fn agreement_words(rest: Str) -> Words? {
   if rest.is_empty() { return none }
   comment = words.from_typed(rest)
-  lowered = comment.lower_ascii()
-  if conditional_openings.any(opening => lowered.starts_with("{opening} ")) {
-    fail Problem.conditional_agreement
-  }
-
+  if sounds_conditional(comment) { fail Problem.conditional_agreement }
   comment
+}
+
+// Only the letters are compared, so that "(if" and "If," count and "iffy" doesn't.
+fn sounds_conditional(comment: Str) -> Bool {
+  runs =
+    unicode.split_where(comment, c => not unicode.is_letter(c)).filter(run => not run.is_empty())
+  plain = "{runs.join(" ").lower_ascii()} "
+  conditional_openings.any(opening => plain.starts_with("{opening} "))
 }
 
 fn without_words(take move: Move, rest: Str) -> Move {

@@ -27,6 +27,26 @@ test "a conditional yes isn't taken for a yes" {
   ) fails Problem.conditional_agreement
 }
 
+test "punctuation, case and spacing don't hide a conditional yes" {
+  expect parse(
+    each("agree If, and only if, we save", "agree (if we save)", "agree if")
+  ) fails Problem.conditional_agreement
+
+  opening = each("if", "Only If", "but only", "UNLESS", "provided", "as long as")
+  before = each("", "(", "- ", "… “", "\u{200e}", "100%, ")
+  between = each(" ", " \t", ", ", "\u{a0}")
+  after = each("", " we save", ", say, we save", "—we save")
+  expect parse(
+    "agree {before}{opening.replace(" ", between)}{after}"
+  ) fails Problem.conditional_agreement
+}
+
+test "a yes that only looks conditional is kept as it was typed" {
+  comment =
+    each("Iffy, but yes.", "Ifé is lovely.", "only just", "as long ago", "even if it hurts", ":)")
+  expect parse("agree {comment}") == :respond(:agree(comment))
+}
+
 test "a move's words are the ones that were typed" (typed: Words) {
   if unicode.trim(typed).is_empty() { return }
   verb = each("object", "condition", "say", "propose", "reword 1")
