@@ -25,9 +25,6 @@ fn hold_session(take file: JournalFile?) {
   var reader = io.stdin()
   var session = Session(resume_or_begin(edit reader, file) else return)
 
-  // A resumed journal is saved too. That finishes a save whose sync failed last time, and finds a
-  // file that can't be written before the writer has put anything into it.
-  save(edit file, session.journal)
   terminal.converse(edit reader, edit session, journal => save(edit file, journal)) catch e {
     // The script may now be the only copy of what was written last.
     terminal.show(

@@ -1,7 +1,7 @@
 // These tests run the real main on a simulated machine.
 import server/scenarios {
-  CommandResult, becomes_true, check_all_or_nothing, read_file, run_command, start_command,
-  write_file,
+  CommandResult, becomes_true, check_all_or_nothing, main_host, read_file, run_command,
+  start_command, write_file,
 }
 
 fn with_tool(scene: fn()) { scenarios.run(main, autostart: false, scene) }
@@ -159,6 +159,46 @@ test "of two sessions at once, one is saved and the other gets its words back" w
   })
 }
 
+test "if the very first save fails, the decision and the voices are given back" with scenarios {
+  with_tool(() => {
+    result = run_command("missing/j", input: "{setup}{openings}")
+    expect result.exit_code == 1
+      and result.stderr == "choir: \"missing/j\": no such file or folder\n"
+    expect result.stdout.contains("A CHOIR OF ONE\nShould I move?\nVoices: Cautious, Restless\n")
+    expect not result.stdout.contains("where do you stand?")
+  })
+}
+
+test "a journal that's begun elsewhere during the setup isn't written over" with scenarios {
+  with_tool(() => {
+    slow = start_command("j")
+    expect becomes_true(1s, () => slow.stdout().contains("What are you torn about?"))
+    _ = run_command("j", input: "{setup}{openings}")
+    kept = read_file("j")
+
+    slow.type_text("Should I quit?\nBold\nTired\n\n")
+    expect slow.wait_for_exit(1m) == 1
+    expect slow.stdout().contains("A CHOIR OF ONE\nShould I quit?\nVoices: Bold, Tired\n")
+    expect read_file("j") == kept
+  })
+}
+
+test "if the disk fills up, the line that wasn't saved is given back" with scenarios {
+  with_tool(() => {
+    process = start_command("j")
+    process.type_text("{setup}Stay.\n")
+    expect becomes_true(1s, () => process.stdout().contains("Restless, where do you stand?"))
+    kept = read_file("j")
+
+    main_host().edit_disk(disk => { disk.free_bytes = 0 })
+    process.type_text("Go.\n")
+    expect process.wait_for_exit(1m) == 1
+    expect process.stdout()
+      .contains("[1] Cautious says:\n  | Stay.\n\n[2] Restless says:\n  | Go.\n")
+    expect read_file("j") == kept
+  })
+}
+
 test "a file that isn't a sound journal is left alone" with scenarios {
   with_tool(() => {
     _ = run_command("j", input: "{setup}{openings}")
@@ -169,6 +209,8 @@ test "a file that isn't a sound journal is left alone" with scenarios {
       sound[..sound.size / 2],
       sound.replace(`"voice": 1`, `"voice": 2`),
       sound.replace("Stay.", `\u001b[2J`),
+      sound.replace("Restless", "CAUTIOUS"),
+      sound.replace(`"question"`, `"note": "Saving would erase this.", "question"`),
     ] {
       write_file("j", damaged)
       expect run_command("j", input: setup) == CommandResult {

@@ -80,6 +80,9 @@ pub fn converse<E>(
   edit session: Session,
   save: fn(Journal) fails E | io.Error,
 ) {
+  // A resumed journal is saved too. That finishes a save whose sync failed last time, and finds a
+  // file that can't be written before any voice has spoken.
+  save(session.journal)
   while session.turn() is some(turn) {
     show("\n{prompts.for_turn(session.journal, turn)}")
     size_before = session.journal.entries.size
