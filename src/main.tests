@@ -65,6 +65,13 @@ test "commands and lines that can't be used are never recorded" with scenarios {
   })
 }
 
+test "lines may end with CR LF" with scenarios {
+  with_tool(() => {
+    input = "{setup}{openings}object No.\nagree\n"
+    expect output_for(input.replace("\n", "\r\n")) == output_for(input)
+  })
+}
+
 test "ending on an unanswered objection takes a second /end" with scenarios {
   with_tool(() => {
     warning = "Restless is still waiting for an answer."

@@ -21,6 +21,10 @@ test "the journal doesn't guess" {
   expect parse(each("pass for now", "revisit 1 please")) fails Problem.extra_words
 }
 
+test "a control character is refused, even where it could pass for a space" {
+  expect parse(each("say\u{b}Go.", "say Go.\u{c}", "\ragree")) fails words.Problem.control_character
+}
+
 test "a conditional yes isn't taken for a yes" {
   expect parse(
     each("agree if we save", "agree, ONLY IF we save", "agree but only for a year")

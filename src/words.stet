@@ -9,7 +9,7 @@ pub table Problem   | message: Str {
   control_character | "That line has a control character in it, perhaps from an arrow key."
 }
 
-fn is_showable(text: Str) -> Bool {
+pub fn is_showable(text: Str) -> Bool {
   text.chars.all(c => not c.is_unsafe_to_print() or is_harmless(c))
 }
 
@@ -19,9 +19,9 @@ fn is_harmless(c: Char) -> Bool { c is '\t' | '\u{61c}' | '\u{200e}' | '\u{200f}
 pub fn from_typed(typed: Str) -> Words {
   claim if succeeds { result == unicode.trim(typed) }
 
-  text = unicode.trim(typed)
-  if text.is_empty() { fail Problem.blank }
-  Words.of(text) else fail Problem.control_character
+  // This comes first, since trimming would drop a control character that counts as space.
+  if not is_showable(typed) { fail Problem.control_character }
+  Words.of(unicode.trim(typed)) else fail Problem.blank
 }
 
 test "words lose only the space around them" {
@@ -32,4 +32,5 @@ test "words lose only the space around them" {
 test "blank lines and terminal escapes are refused" {
   expect from_typed(each("", " \t", "\u{3000}")) fails :blank
   expect from_typed(each("a\u{1b}[D", "a\rb", "a\u{202e}b")) fails :control_character
+  expect from_typed(each("a\u{c}", "\ra", "\u{85}")) fails :control_character
 }
