@@ -13,7 +13,7 @@ type Verb = agree | object | condition | pass | stand | withdraw | say | propose
 type VoiceCount = Int where 2 <= it <= 5
 
 // Line n's words are "words n.", so any that are shown can be traced to the voice that typed them.
-type Line { voice: Int, verb: Verb, about: Int? }
+type Line { voice: Int, verb: Verb, about: Int?, proposal: Int? }
 type Proposal { wording: Int, accepted: Set<Int> = Set(), objections: Map<Int, Int> = Map() }
 
 type Model {
@@ -27,11 +27,14 @@ type Model {
   replies: Map<(Int, Int), Int> = Map(),
 }
 
-fn Model.add(edit self, line: Line, proposal: Int) {
+fn Model.add(edit self, line: Line) {
   id = @lines.size
   @lines.push(line)
   if line.verb is :propose { @proposals.push(Proposal { wording: id }) }
-  if line.verb is :reword { @proposals[proposal - 1] = Proposal { wording: id } }
+  if line.verb is :reword and line.proposal is some(number) {
+    @proposals[number - 1] = Proposal { wording: id }
+  }
+
   about = line.about else return
   match line.verb {
     :agree | :object | :condition => @add_reply(id, about)
@@ -110,6 +113,84 @@ fn Model.check_turn(self, turn: Turn?) {
   }
 }
 
+fn Model.heading(self, id: Int) -> Text {
+  line = @lines[id]
+  about = line.about else id
+  subject = if @lines[about].proposal is some(number) {
+    "proposal {number}"
+  } else {
+    "Voice{@lines[about].voice}"
+  }
+
+  "[{id + 1}] Voice{line.voice} " + match line.verb {
+    :say => "says:"
+    :propose => "puts forward {subject}:"
+    :reword => "rewords {subject}:"
+    :agree => "agrees with {subject} [{about + 1}]:"
+    :object => "objects to {subject} [{about + 1}]:"
+    :condition => "sets a condition for {subject} [{about + 1}]:"
+    :pass => "gives no reply to {subject} [{about + 1}]."
+    :stand => "stands by its objection [{about + 1}]."
+    :withdraw => "withdraws its objection [{about + 1}]."
+    :revisit => "asks to revisit {subject} [{about + 1}]."
+  }
+}
+
+// What the journal says of each voice that has no objection to an open proposal.
+fn Model.stances(self, proposal: Proposal) -> List<Text> {
+  var stances = List<Text>()
+  for voice in 0..@voice_count {
+    if proposal.accepted.has(voice) {
+      stances.push("Voice{voice} can live with it.")
+    } else if not proposal.objections.has(voice) {
+      stances.push("Voice{voice} hasn't decided.")
+    }
+  }
+
+  stances
+}
+
+fn rows_starting(shown: Str, prefix: Str) -> List<Text> {
+  shown.lines().map(row => "{row.trim()}").filter(row => row.starts_with(prefix))
+}
+
+fn Model.news(self) -> Text? {
+  last = try @lines.last()
+  if last.proposal is some(number) {
+    return "Nobody has accepted this wording of proposal {number} yet. Every voice will be asked."
+  }
+
+  index = try @proposals.find_where(proposal => proposal.wording == last.about)
+  if last.verb is not :agree or @proposals[index].accepted.size < @voice_count { return none }
+  "Proposal {index + 1} is agreed: every voice can live with it. Go on, or /end for the script."
+}
+
+// A prompt makes each of its remarks about the conversation only when it's true.
+fn Model.check_remarks(self, prompt: Str, turn: Turn, voice: Int, about: Int) {
+  Line { voice: speaker, verb, .. } = @lines[about]
+  is_waiting = @unanswered.has(about)
+  is_asked_to_answer = turn is :reply(_) and verb is :object | :condition
+  proposal = @proposals.first_where(proposal => proposal.wording == about)
+  has_accepted = proposal is some(asked) and asked.accepted.has(voice)
+  has_objected = proposal is some(asked) and asked.objections.has(voice)
+  is_undecided_author =
+    proposal is not none and voice == speaker and not has_accepted and not has_objected
+
+  expect prompt.contains("Voice{speaker} is waiting for") == (is_asked_to_answer and is_waiting)
+  expect prompt.contains("this was meant for you") == (is_asked_to_answer and not is_waiting)
+  expect prompt.contains("nobody has answered you") == (turn is :reconsider(_) and is_waiting)
+  expect prompt.contains("you've been answered")
+    == (has_objected or (turn is :reconsider(_) and not is_waiting))
+  expect prompt.contains("you haven't replied to Voice{speaker} yet")
+    == (verb is :say and @reply_count(voice, about) == 0)
+  expect prompt.contains("can you still live with") == has_accepted
+  expect prompt.contains("to stay as you are") == (has_accepted or has_objected)
+  expect prompt.contains("these are your words") == is_undecided_author
+  if proposal is some(asked) and voice == speaker and not has_objected {
+    expect rows_starting(prompt, "Voice").filter(row => not row.contains(",")) == @stances(asked)
+  }
+}
+
 // Returns the lines whose words are shown, after checking that each is under its own voice's name.
 fn Model.quoted_lines(self, shown: Str) -> List<Int> {
   var quoted = List<Int>()
@@ -117,22 +198,26 @@ fn Model.quoted_lines(self, shown: Str) -> List<Int> {
   for at, row in rows {
     words = row.trim().strip_prefix("| ") else continue
     id = words.trim_prefix("words ").trim_suffix(".").to_int() else panic("nobody typed {words}")
-    expect rows[at - 1].trim().starts_with("[{id + 1}] Voice{@lines[id].voice} ")
+    expect rows[at - 1].trim() == @heading(id)
     quoted.push(id)
   }
 
   quoted
 }
 
-fn Model.check_script(self, journal: Journal) {
+fn Model.check_script(self, journal: Journal, turn: Turn?) {
   (conversation, some(standing)) =
     script.text(journal).cut_text("\nAGREED\n") else panic("no heading")
   (agreed, some(remaining)) =
     standing.cut_text("\nREMAINING DISAGREEMENTS\n") else panic("no heading")
   expect @quoted_lines(conversation)
     == List.filled_by(@lines.size, id => id).filter(id => has_words(@lines[id].verb))
+  expect rows_starting(conversation, "[") == List.filled_by(@lines.size, id => @heading(id))
+  expect conversation.contains("(It stops here") == (turn is not (none | some(:floor(_))))
 
-  var expected_agreed = List<Int>(), expected_remaining = Set<Int>()
+  var expected_agreed = List<Int>()
+  var expected_remaining = Set<Int>()
+  var expected_stances = List<Text>()
   for index, proposal in @proposals {
     is_agreed = proposal.accepted.size == @voice_count
     expect proposals.is_agreed(journal, index + 1) == is_agreed
@@ -140,6 +225,7 @@ fn Model.check_script(self, journal: Journal) {
       expected_agreed.push(proposal.wording)
     } else {
       expected_remaining.add(proposal.wording)
+      expected_stances += @stances(proposal)
     }
 
     expected_remaining.extend(proposal.objections.values())
@@ -152,6 +238,9 @@ fn Model.check_script(self, journal: Journal) {
   expect @quoted_lines(agreed) == expected_agreed
   expect Set.of(@quoted_lines(remaining)) == expected_remaining
   expect remaining.count("Nobody has answered this.") == @unanswered.size
+  expect @unanswered.all(id => remaining.contains("| words {id}.\n    Nobody has answered this.\n"))
+  expect rows_starting(remaining, "Voice") == expected_stances
+  expect not remaining.contains("Every voice")
 }
 
 fn has_words(verb: Verb) -> Bool {
@@ -169,7 +258,10 @@ fn play(edit session: Session, edit model: Model, turn: Turn, verb: Verb, propos
   prompt = prompts.for_turn(session.journal, turn)
   expect prompt.lines().any(row => row.starts_with("Voice{voice}, "))
   quoted = model.quoted_lines(prompt)
-  if about is some(line) { expect quoted.has(line) }
+  if about is some(line) {
+    expect quoted.has(line)
+    model.check_remarks(prompt, turn, voice, line)
+  }
 
   number = if verb is :reword | :revisit { " {proposal}" } else { "" }
   words = if has_words(verb) { " words {model.lines.size}." } else { "" }
@@ -188,7 +280,16 @@ fn play(edit session: Session, edit model: Model, turn: Turn, verb: Verb, propos
   }
 
   _ = session.play(move)
-  if not (verb is :pass and turn is :floor(_)) { model.add(Line { voice, verb, about }, proposal) }
+  if verb is :pass and turn is :floor(_) { return }
+  model.add(match verb {
+    :say => Line { voice, verb, about: none, proposal: none }
+    :propose => Line { voice, verb, about: none, proposal: model.proposals.size + 1 }
+    :reword => Line { voice, verb, about: none, proposal }
+    :revisit => Line { voice, verb, about: model.proposals[proposal - 1].wording, proposal: none }
+    else => Line { voice, verb, about, proposal: none }
+  })
+
+  expect prompts.news(session.journal) == model.news()
 }
 
 // Agreeing is likeliest, so that arguments end and proposals get through.
@@ -227,9 +328,9 @@ test "a session keeps every rule, and can always be brought to its end" (
     }
 
     play(edit session, edit model, turn, verb, 1 + rng.below(2))
-    if step % 5 == 0 { model.check_script(session.journal) }
+    if step % 5 == 0 { model.check_script(session.journal, session.turn()) }
   }
 
   model.check_turn(none)
-  model.check_script(session.journal)
+  model.check_script(session.journal, none)
 }

@@ -64,3 +64,12 @@ test "agreement is announced when the last voice accepts, and can be revisited" 
   expect news(journal) is none
   expect next_prompt(journal).contains("Tender, can you still live with proposal 1?")
 }
+
+test "the author's yes isn't announced as agreement when another voice passed" {
+  var journal = proposed()
+  for entry in [responds(cautious, 3, :pass), agrees(tender, 3), agrees(restless, 3)] {
+    journal.record(entry)
+  }
+
+  expect news(journal) is none
+}

@@ -93,6 +93,33 @@ test "an edit doesn't hide an unanswered objection to the old wording" {
   expect standing(journal).ends_with("    | Too soon.\n    Nobody has answered this.\n")
 }
 
+test "a voice that passed, or only withdrew its objection, isn't said to live with a proposal" {
+  journal = journal_of([
+    proposes(restless, 1, "Go."),
+    responds(cautious, 0, :pass),
+    objects(tender, 0),
+    responds(tender, 2, :withdraw),
+    agrees(restless, 0),
+  ])
+  expect open_proposal(journal, 0) == """
+    [1] Restless puts forward proposal 1:
+      | Go.
+      Cautious hasn't decided.
+      Restless can live with it.
+      Tender hasn't decided.
+
+    """
+}
+
+test "a script that ends before an objector has stood or withdrawn says that it's unfinished" {
+  var journal = journal_of([says(cautious, "Stay."), says(restless, "Go."), says(tender, "Wait.")])
+  journal.record(objects(restless, 0))
+  journal.record(responds(cautious, 3, :pass))
+  journal.record(responds(tender, 3, each(:pass, :agree(none))))
+  expect agenda.next_turn(journal) == :reconsider(3)
+  expect text(journal).contains("\n(It stops here, with more still to be heard.)\n")
+}
+
 test "a journal with nothing in it says so" {
   expect standing(journal_of([])) == "AGREED\n\nNothing.\n\nREMAINING DISAGREEMENTS\n\nNothing.\n"
 }
