@@ -21,7 +21,8 @@
 
 ## Other rules
 - There are at least two voices, and they're fixed once the openings begin. Names that differ only
-  in case are the same name. A voice can't pass on its opening.
+  in case are the same name. A voice can't pass on its opening: whatever it types there, even
+  `pass`, is its opening line.
 - The journal asks in this order: an unanswered objection, oldest first; a missing opening; an
   objection that the voice it was aimed at hasn't heard; whether an answered objection still stands;
   the proposals, in order; statements that a voice hasn't heard; and last the open floor.

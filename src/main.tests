@@ -65,6 +65,30 @@ test "commands and lines that can't be used are never recorded" with scenarios {
   })
 }
 
+test "a whole session is told of its agreement, and ends by itself" with scenarios {
+  with_tool(() => {
+    output = output_for(
+      "{setup}{openings}propose Visit.\nagree (if we save)\nobject\nagree\nagree\n/status\nagree\nagree\npass\npass\nsay Late.\n"
+    )
+    expect output.count("That sounds like a condition.") == 1
+    expect output.count("That needs some words. Nothing was recorded.") == 1
+    (before, some(after)) =
+      output.cut_text("Proposal 1 is agreed") else panic("it wasn't announced")
+    expect before.contains("Restless, these are your words.") and not after.contains("is agreed")
+    expect after.count("  | Visit.\n  Every voice can live with it.\n") == 2
+    expect after.contains("Every voice has been heard, and none has anything to add.\n")
+    expect not output.contains("It stops here") and not output.contains("Late.")
+  })
+}
+
+test "an opening is kept whole, even if it reads like a move" with scenarios {
+  with_tool(() => {
+    output = output_for("{setup}\npass\nsay no\n")
+    expect output.count("That needs some words.") == 1
+    expect output.contains("[1] Cautious says:\n  | pass\n\n[2] Restless says:\n  | say no\n")
+  })
+}
+
 test "lines may end with CR LF" with scenarios {
   with_tool(() => {
     input = "{setup}{openings}object No.\nagree\n"

@@ -1,9 +1,10 @@
 // Plays generated sessions, and checks each rule in NOTES.md against a model that keeps its own
-// tallies as the lines are typed. The model takes only the turns from the program.
+// tallies as the lines are typed, and works out each turn for itself.
 import random
 import ./agenda { Turn }
 import ./journal { Journal }
 import ./moves
+import ./pairings { Pairing }
 import ./prompts
 import ./proposals
 import ./script
@@ -14,7 +15,13 @@ type VoiceCount = Int where 2 <= it <= 5
 
 // Line n's words are "words n.", so any that are shown can be traced to the voice that typed them.
 type Line { voice: Int, verb: Verb, about: Int?, proposal: Int? }
-type Proposal { wording: Int, accepted: Set<Int> = Set(), objections: Map<Int, Int> = Map() }
+
+type Proposal {
+  wording: Int,
+  accepted: Set<Int> = Set(),
+  objections: Map<Int, Int> = Map(),
+  settled: Set<Int> = Set(),  // The voices that aren't to be asked about this wording again.
+}
 
 type Model {
   voice_count: Int,
@@ -25,25 +32,38 @@ type Model {
   asked: Set<(Int, Int)> = Set(),   // A voice, and a line that it has replied to or passed on.
   dodged: Set<(Int, Int)> = Set(),  // The same, for passes since the objector last stood by it.
   replies: Map<(Int, Int), Int> = Map(),
+  withdrawn: Set<Int> = Set(),
+  newly_answered: Set<Int> = Set(),  // Lines that were replied to since their voice stood by them.
+  quiet_voices: Int = 0,
 }
 
 fn Model.add(edit self, line: Line) {
   id = @lines.size
   @lines.push(line)
+  @quiet_voices = 0
   if line.verb is :propose { @proposals.push(Proposal { wording: id }) }
   if line.verb is :reword and line.proposal is some(number) {
     @proposals[number - 1] = Proposal { wording: id }
   }
 
   about = line.about else return
+  if edit @proposals.first_where(proposal => proposal.wording == about) is some(proposal) {
+    proposal.settled.retain(other => other != line.voice)
+    if line.verb is :agree | :pass { proposal.settled.add(line.voice) }
+  }
+
   match line.verb {
     :agree | :object | :condition => @add_reply(id, about)
     :pass => {
       @asked.add((line.voice, about))
       @dodged.add((line.voice, about))
     }
-    :stand => @dodged.retain(((_, dodged)) => dodged != about)
+    :stand => {
+      @dodged.retain(((_, dodged)) => dodged != about)
+      @newly_answered.retain(other => other != about)
+    }
     :withdraw => {
+      @withdrawn.add(about)
       @unanswered.retain(other => other != about)
       @disputes.retain(other => other != about and @lines[other].about != about)
       for edit each_proposal in @proposals {
@@ -57,6 +77,7 @@ fn Model.add(edit self, line: Line) {
 fn Model.add_reply(edit self, id: Int, about: Int) {
   Line { voice, verb, .. } = @lines[id]
   @asked.add((voice, about))
+  @newly_answered.add(about)
   @replies.increment((voice, @lines[about].voice))
   @unanswered.retain(other => other != about)
   if verb is :agree {
@@ -84,7 +105,56 @@ fn Model.others(self, line: Int) -> List<Int> {
   List.filled_by(@voice_count, voice => voice).filter(voice => voice != @lines[line].voice)
 }
 
+fn Model.target(self, objection: Int) -> Int {
+  @lines[@lines[objection].about else panic("no target")].voice
+}
+
+// Asks the most avoided of some listeners and lines. The older line wins a tie, then the first
+// voice.
+fn Model.ask(self, due: [(Int, Int)]) -> Turn? {
+  (listener, line) = try due.min_by(((voice, id)) => (@reply_count(voice, id), id, voice))
+  :reply(Pairing { listener, line })
+}
+
+// The order of questions in NOTES.md.
+fn Model.next_turn(self) -> Turn? {
+  if @unanswered.first() is some(line) {
+    listener = @others(line)
+        .filter(voice => not @dodged.has((voice, line)))
+        .min_by(voice => (@reply_count(voice, line), voice != @target(line), voice))
+      else return :reconsider(line)
+    return :reply(Pairing { listener, line })
+  }
+
+  if @lines.size < @voice_count { return :opening(@lines.size) }
+
+  var objections = List<(Int, Int)>(), statements = List<(Int, Int)>()
+  for id, line in @lines {
+    for voice in @others(id) {
+      if @asked.has((voice, id)) or @withdrawn.has(id) { continue }
+      if line.verb is :say { statements.push((voice, id)) }
+      if line.verb is :object | :condition and voice == @target(id) { objections.push((voice, id)) }
+    }
+  }
+
+  if @ask(objections) is some(turn) { return turn }
+  if @disputes.last_where(id => @newly_answered.has(id)) is some(id) { return :reconsider(id) }
+  for proposal in @proposals {
+    for voices in [@others(proposal.wording), [@lines[proposal.wording].voice]] {
+      due = voices.filter(voice => not proposal.settled.has(voice))
+      if @ask(due.map(voice => (voice, proposal.wording))) is some(turn) { return turn }
+    }
+  }
+
+  if @ask(statements) is some(turn) { return turn }
+  if @quiet_voices == @voice_count { return none }
+  :floor((@lines[@lines.size - 1].voice + 1 + @quiet_voices) % @voice_count)
+}
+
 fn Model.check_turn(self, turn: Turn?) {
+  expect turn == @next_turn()
+
+  // The rules that matter most are also checked apart from that order.
   if @unanswered.first() is some(objection) {
     askable = @others(objection).filter(voice => not @dodged.has((voice, objection)))
     if askable.is_empty() {
@@ -205,7 +275,7 @@ fn Model.quoted_lines(self, shown: Str) -> List<Int> {
   quoted
 }
 
-fn Model.check_script(self, journal: Journal, turn: Turn?) {
+fn Model.check_script(self, journal: Journal) {
   (conversation, some(standing)) =
     script.text(journal).cut_text("\nAGREED\n") else panic("no heading")
   (agreed, some(remaining)) =
@@ -213,7 +283,7 @@ fn Model.check_script(self, journal: Journal, turn: Turn?) {
   expect @quoted_lines(conversation)
     == List.filled_by(@lines.size, id => id).filter(id => has_words(@lines[id].verb))
   expect rows_starting(conversation, "[") == List.filled_by(@lines.size, id => @heading(id))
-  expect conversation.contains("(It stops here") == (turn is not (none | some(:floor(_))))
+  expect conversation.contains("(It stops here") == (@next_turn() is not (none | some(:floor(_))))
 
   var expected_agreed = List<Int>()
   var expected_remaining = Set<Int>()
@@ -280,7 +350,11 @@ fn play(edit session: Session, edit model: Model, turn: Turn, verb: Verb, propos
   }
 
   _ = session.play(move)
-  if verb is :pass and turn is :floor(_) { return }
+  if verb is :pass and turn is :floor(_) {
+    model.quiet_voices += 1
+    return
+  }
+
   model.add(match verb {
     :say => Line { voice, verb, about: none, proposal: none }
     :propose => Line { voice, verb, about: none, proposal: model.proposals.size + 1 }
@@ -328,9 +402,9 @@ test "a session keeps every rule, and can always be brought to its end" (
     }
 
     play(edit session, edit model, turn, verb, 1 + rng.below(2))
-    if step % 5 == 0 { model.check_script(session.journal, session.turn()) }
+    if step % 5 == 0 { model.check_script(session.journal) }
   }
 
   model.check_turn(none)
-  model.check_script(session.journal, none)
+  model.check_script(session.journal)
 }
