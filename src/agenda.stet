@@ -1,4 +1,5 @@
 // Chooses the journal's next question.
+import ./due { is_due, is_next, is_next_in, stage, Stage }
 import ./journal { EntryId, Journal, VoiceId }
 import ./objections { nobody_has_answered }
 import ./pairings { Pairing }
@@ -28,6 +29,17 @@ pub spec fn attends_to(journal: Journal, turn: Turn, objection: Int) -> Bool {
   }
 }
 
+// The turn is the stage's next pairing, or is none if the stage has nothing due.
+spec fn serves(journal: Journal, wanted: Stage, turn: Turn?) -> Bool {
+  match turn {
+    some(:reply(chosen)) => is_next_in(journal, wanted, chosen)
+    some(_) => false
+    none => every pairing: Pairing {
+      not (is_due(journal, pairing) and stage(journal, pairing.line) == wanted)
+    }
+  }
+}
+
 // `quiet_voices` is how many voices in a row have been offered the floor and added nothing. Returns
 // none once they all have, since the decision has then been heard.
 pub fn next_turn(journal: Journal, quiet_voices: Size = 0) -> Turn? {
@@ -38,6 +50,20 @@ pub fn next_turn(journal: Journal, quiet_voices: Size = 0) -> Turn? {
         nobody_has_answered(journal, id) and attends_to(journal, turn, id)
       }
     }
+  }
+
+  // A line is replayed to the most avoided of the pairings that are due first.
+  claim if result is some(:reply(chosen)) { is_next(journal, chosen) }
+
+  // An unanswered objection goes back to its own voice only once every other voice has passed on
+  // it.
+  claim if result is some(:reconsider(id)) and nobody_has_answered(journal, id) {
+    every pairing: Pairing { not (pairing.line == id and is_due(journal, pairing)) }
+  }
+
+  // The floor doesn't open, and the session doesn't end, while any voice has a line to hear.
+  claim if result is none | some(:floor(_)) {
+    every pairing: Pairing { not is_due(journal, pairing) }
   }
 
   if objections.oldest_unanswered(journal) is some(objection) {
@@ -57,6 +83,17 @@ pub fn next_turn(journal: Journal, quiet_voices: Size = 0) -> Turn? {
 fn seek_answer(journal: Journal, objection: EntryId) -> Turn {
   require objection < journal.entries.size
   claim attends_to(journal, result, objection)
+  claim if nobody_has_answered(journal, objection) and result is :reply(chosen) {
+    is_due(journal, chosen) and every other: Pairing {
+      if other.line == objection and is_due(journal, other) {
+        pairings.times_replied(journal, chosen) <= pairings.times_replied(journal, other)
+      }
+    }
+  }
+
+  claim if nobody_has_answered(journal, objection) and result is :reconsider(_) {
+    every pairing: Pairing { not (pairing.line == objection and is_due(journal, pairing)) }
+  }
 
   round_start = last_stand(journal, objection) else objection
   var candidates = pairings.for_line(journal, objection)
@@ -69,6 +106,8 @@ fn seek_answer(journal: Journal, objection: EntryId) -> Turn {
 }
 
 fn missing_opening(journal: Journal) -> Turn? {
+  claim result is none | some(:opening(_))
+
   for voice in 0..journal.voices.size {
     if not journal.entries.any(entry => entry.voice == voice and entry.act is :statement(_)) {
       return :opening(voice)
@@ -80,8 +119,18 @@ fn missing_opening(journal: Journal) -> Turn? {
 
 // A third voice may have answered an objection, but the voice that it was aimed at still hears it.
 fn objection_for_its_target(journal: Journal) -> Turn? {
+  proved require every id in 0..journal.entries.size { not nobody_has_answered(journal, id) }
+  claim serves(journal, :objection, result)
+
   var candidates = List<Pairing>()
   for line, entry in journal.entries {
+    invariant every other: Pairing {
+      candidates.has(other)
+        == (other.line < line
+          and is_due(journal, other)
+          and stage(journal, other.line) is :objection)
+    }
+
     if not entry.is_objection() { continue }
     pairing = Pairing { listener: target_of(journal, line), line }
     if pairing.listener != entry.voice
@@ -97,6 +146,8 @@ fn objection_for_its_target(journal: Journal) -> Turn? {
 // An objector gets the last word on an answer. The newest goes first, so that an argument unwinds
 // from its end back to where it began.
 fn dispute_to_reconsider(journal: Journal) -> Turn? {
+  claim result is none | some(:reconsider(_))
+
   for id in reverse 0..journal.entries.size {
     if not objections.is_dispute(journal, id) { continue }
     answer = objections.last_answer(journal, id) else continue
@@ -108,7 +159,15 @@ fn dispute_to_reconsider(journal: Journal) -> Turn? {
 
 // The author of a wording is asked last, so that it has heard the others before it commits.
 fn wording_to_weigh(journal: Journal) -> Turn? {
-  for (_, wording) in proposals.all(journal) {
+  claim serves(journal, :wording, result)
+
+  for done, (_, wording) in proposals.all(journal) {
+    invariant every other: Pairing {
+      if is_due(journal, other) and journal.entries[other.line].act is :wording(proposal, _) {
+        proposal > done
+      }
+    }
+
     others =
       pairings.for_line(journal, wording).filter(pairing => is_due_to_weigh(journal, pairing))
     if reply_turn(journal, others) is some(turn) { return turn }
@@ -123,13 +182,24 @@ fn wording_to_weigh(journal: Journal) -> Turn? {
 // By the time that this is asked, every objection has been answered or withdrawn. So a voice that
 // objected is asked whether it can live with the wording now.
 fn is_due_to_weigh(journal: Journal, pairing: Pairing) -> Bool {
+  claim result == not due.has_settled(journal, pairing.listener, pairing.line)
+
   id = last_response(journal, pairing) else return true
   journal.entries[id].act is not :response(_, :agree(_) | :pass)
 }
 
 fn unheard_statement(journal: Journal) -> Turn? {
+  claim serves(journal, :statement, result)
+
   var candidates = List<Pairing>()
   for line, entry in journal.entries {
+    invariant every other: Pairing {
+      candidates.has(other)
+        == (other.line < line
+          and is_due(journal, other)
+          and stage(journal, other.line) is :statement)
+    }
+
     if entry.act is :statement(_) {
       candidates += pairings.for_line(journal, line)
         .filter(pairing => last_response(journal, pairing) is none)
@@ -151,6 +221,8 @@ fn reply_turn(journal: Journal, candidates: [Pairing]) -> Turn? {
 }
 
 fn last_response(journal: Journal, pairing: Pairing) -> EntryId? {
+  claim (result is not none) == due.has_responded(journal, pairing.listener, pairing.line)
+
   journal.last_response(pairing.listener, pairing.line, _ => true)
 }
 

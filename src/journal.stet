@@ -63,11 +63,12 @@ pub type Journal {
     if entry.act is :response(to, _) { to < id }
   }
 
-  // Only another voice can answer an objection, and only its own voice can withdraw it.
+  // Only another voice can answer an objection, and only its own voice can stand by it or withdraw
+  // it.
   claim every entry in @entries {
     if entry.act is :response(to, response) and @entries.get(to) is some(line) {
       (if line.is_objection() and response.is_reply() { entry.voice != line.voice })
-        and (if response is :withdraw { entry.voice == line.voice })
+        and (if response is :stand | :withdraw { entry.voice == line.voice })
     }
   }
 
@@ -123,6 +124,10 @@ fn may_respond(voice: VoiceId, response: Response, line: Entry) -> Bool {
 
 // Proposals are numbered from 1, with no gaps.
 pub fn Journal.proposal_count(self) -> Int {
+  claim every entry in @entries {
+    if entry.act is :wording(proposal, _) { proposal <= result }
+  }
+
   var count = 0
   for entry in @entries {
     if entry.act is :wording(proposal, _) { count = max(count, proposal) }

@@ -12,6 +12,10 @@ pub spec fn nobody_has_answered(journal: Journal, id: Int) -> Bool {
     }
 }
 
+pub spec fn was_withdrawn(journal: Journal, id: Int) -> Bool {
+  any entry in journal.entries { entry.act is :response(to, :withdraw) and to == id }
+}
+
 pub fn is_unanswered(journal: Journal, id: EntryId) -> Bool {
   require id < journal.entries.size
   claim result == nobody_has_answered(journal, id)
@@ -39,6 +43,8 @@ pub fn last_answer(journal: Journal, id: EntryId) -> EntryId? {
 }
 
 pub fn is_withdrawn(journal: Journal, id: EntryId) -> Bool {
+  claim result == was_withdrawn(journal, id)
+
   journal.entries.any(entry => entry.act is :response(to, :withdraw) and to == id)
 }
 

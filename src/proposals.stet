@@ -35,6 +35,14 @@ pub fn current_wording(journal: Journal, proposal: Int) -> EntryId? {
 
 // Each proposal's number and current wording, in order.
 pub fn all(journal: Journal) -> List<(ProposalNumber, EntryId)> {
+  claim every at, (proposal, wording) in result {
+    proposal == at + 1 and is_latest_wording(journal, proposal, wording)
+  }
+
+  claim every entry in journal.entries {
+    if entry.act is :wording(proposal, _) { proposal <= result.size }
+  }
+
   var found = List<(ProposalNumber, EntryId)>()
   for proposal in 1..=journal.proposal_count() {
     wording = current_wording(journal, proposal) else panic("proposal numbers have no gaps")
