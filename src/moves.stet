@@ -32,7 +32,7 @@ pub fn Move.words(self) -> Str? {
 }
 
 pub fn parse(line: Str) -> Move {
-  if not words.is_showable(line) { fail words.Problem.control_character }
+  words.refuse_control_characters(line)
   (verb, rest) = split_first_word(line)
   match verb.lower_ascii().trim_chars(ascii_set(":,.!")) {
     "agree" => :respond(:agree(agreement_words(rest)))

@@ -9,18 +9,22 @@ pub table Problem   | message: Str {
   control_character | "That line has a control character in it, perhaps from an arrow key."
 }
 
-pub fn is_showable(text: Str) -> Bool {
+fn is_showable(text: Str) -> Bool {
   text.chars.all(c => not c.is_unsafe_to_print() or is_harmless(c))
 }
 
 // A tab, or one of the marks that ordinary Arabic and Hebrew text contains.
 fn is_harmless(c: Char) -> Bool { c is '\t' | '\u{61c}' | '\u{200e}' | '\u{200f}' }
 
+// Call this before trimming or splitting a line, which would drop those that count as space.
+pub fn refuse_control_characters(typed: Str) {
+  if not is_showable(typed) { fail Problem.control_character }
+}
+
 pub fn from_typed(typed: Str) -> Words {
   claim if succeeds { result == unicode.trim(typed) }
 
-  // This comes first, since trimming would drop a control character that counts as space.
-  if not is_showable(typed) { fail Problem.control_character }
+  refuse_control_characters(typed)
   Words.of(unicode.trim(typed)) else fail Problem.blank
 }
 
