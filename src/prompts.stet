@@ -122,6 +122,23 @@ fn with_answers(journal: Journal, objection: EntryId) -> Text {
 
 // What the newest entry has changed, if that isn't plain from the next question.
 pub fn news(journal: Journal) -> Text? {
+  // Agreement is announced exactly when a yes leaves every voice accepting the current wording.
+  claim if journal.entries.last() is some(last) and last.act is :response(to, response) {
+    if response is :agree(_)
+        and journal.entries[to].act is :wording(proposal, _)
+        and proposals.everyone_has_accepted(journal, proposal) {
+      result is some(told) and told.starts_with("Proposal {proposal} is agreed")
+    } else {
+      result is none
+    }
+  }
+
+  claim if journal.entries.last() is some(last)
+      and last.act is not :response(_, _)
+      and result is some(told) {
+    last.act is :wording(_, _) and told.starts_with("Nobody has accepted")
+  }
+
   match (try journal.entries.last()).act {
     :statement(_) => none
     :wording(proposal, _) =>

@@ -29,6 +29,28 @@ pub spec fn has_accepted(journal: Journal, voice: Int, wording: Int) -> Bool {
   }
 }
 
+pub spec fn everyone_has_accepted(journal: Journal, proposal: Int) -> Bool {
+  any wording in 0..journal.entries.size {
+    is_latest_wording(journal, proposal, wording)
+      and every voice in 0..journal.voices.size { has_accepted(journal, voice, wording) }
+  }
+}
+
+// The entry is the voice's objection to this wording, which it hasn't withdrawn or replied to
+// again.
+pub spec fn still_objects(journal: Journal, voice: Int, wording: Int, id: Int) -> Bool {
+  journal.entries.get(id) is some(entry)
+    and entry.voice == voice
+    and entry.act is :response(to, :object(_) | :condition(_))
+    and to == wording
+    and not objections.was_withdrawn(journal, id)
+    and every later in id + 1..journal.entries.size {
+      not (journal.entries[later].voice == voice
+        and journal.entries[later].act is :response(about, :agree(_) | :object(_) | :condition(_))
+        and about == wording)
+    }
+}
+
 pub fn current_wording(journal: Journal, proposal: Int) -> EntryId? {
   journal.entries.find_last_where(entry => entry.act is :wording(number, _) and number == proposal)
 }
@@ -55,6 +77,9 @@ pub fn all(journal: Journal) -> List<(ProposalNumber, EntryId)> {
 // Withdrawing an objection isn't accepting, so it leaves the voice undecided.
 pub fn position(journal: Journal, voice: VoiceId, wording: EntryId) -> Position {
   claim (result is :accepts) == has_accepted(journal, voice, wording)
+  claim every id in 0..journal.entries.size {
+    (result is :objects(found) and found == id) == still_objects(journal, voice, wording, id)
+  }
 
   reply = journal.last_reply(voice, wording) else return :undecided
   if not journal.entries[reply].is_objection() { return :accepts }
@@ -62,10 +87,7 @@ pub fn position(journal: Journal, voice: VoiceId, wording: EntryId) -> Position 
 }
 
 pub fn is_agreed(journal: Journal, proposal: Int) -> Bool {
-  claim result == any wording in 0..journal.entries.size {
-    is_latest_wording(journal, proposal, wording)
-      and every voice in 0..journal.voices.size { has_accepted(journal, voice, wording) }
-  }
+  claim result == everyone_has_accepted(journal, proposal)
 
   // However the proposal stood before, an edit reopens it.
   claim if journal.entries.last() is some(last)

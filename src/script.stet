@@ -1,11 +1,16 @@
 // Writes the conversation out as a script, followed by where things stand. The journal's own
 // remarks go in a heading, and a voice's words go on a line of their own, after a bar.
 import ./agenda
-import ./journal { EntryId, Journal, ProposalNumber, Response }
+import ./journal { EntryId, Journal, ProposalNumber, Response, VoiceId }
 import ./objections
-import ./proposals
+import ./proposals { has_accepted, still_objects }
 
 pub fn text(journal: Journal) -> Text {
+  // A conversation that was cut short says so.
+  claim if agenda.next_turn(journal) is some(:opening(_) | :reply(_) | :reconsider(_)) {
+    result.ends_with("(It stops here, with more still to be heard.)\n\n" + standing(journal))
+  }
+
   var script = "A CHOIR OF ONE\n{journal.question}\nVoices: {journal.voices.join(", ")}\n\n"
   script += "THE CONVERSATION\n\n"
   for id in 0..journal.entries.size { script += "{speech(journal, id)}\n" }
@@ -18,6 +23,9 @@ pub fn text(journal: Journal) -> Text {
 
 // The only place where words are shown as a voice's. Prompts replay lines through it too.
 pub fn speech(journal: Journal, id: EntryId) -> Text {
+  claim result.starts_with("[{id + 1}] {journal.voices[journal.entries[id].voice]} ")
+  claim if journal.entries[id].words() is some(words) { result.ends_with(":\n  | {words}\n") }
+
   entry = journal.entries[id]
   heading = "[{id + 1}] {journal.voices[entry.voice]} {stage_direction(journal, id)}"
   if entry.words() is some(words) { "{heading}:\n  | {words}\n" } else { "{heading}.\n" }
@@ -78,15 +86,28 @@ pub fn standing(journal: Journal) -> Text {
 
 pub fn open_proposal(journal: Journal, wording: EntryId) -> Text {
   var shown = speech(journal, wording)
-  for voice, name in journal.voices {
-    shown += indented(match proposals.position(journal, voice, wording) {
-      :accepts => "{name} can live with it.\n"
-      :objects(objection) => open_objection(journal, objection)
-      :undecided => "{name} hasn't decided.\n"
-    })
+  for voice in 0..journal.voices.size { shown += indented(stance(journal, voice, wording)) }
+  shown
+}
+
+fn stance(journal: Journal, voice: VoiceId, wording: EntryId) -> Text {
+  claim if has_accepted(journal, voice, wording) {
+    result == "{journal.voices[voice]} can live with it.\n"
+  } else if any id in 0..journal.entries.size { still_objects(journal, voice, wording, id) } {
+    every id in 0..journal.entries.size {
+      if still_objects(journal, voice, wording, id) { result.starts_with(speech(journal, id)) }
+    }
+  } else {
+    // Silence never reads as a yes.
+    result == "{journal.voices[voice]} hasn't decided.\n"
   }
 
-  shown
+  name = journal.voices[voice]
+  match proposals.position(journal, voice, wording) {
+    :accepts => "{name} can live with it.\n"
+    :objects(objection) => open_objection(journal, objection)
+    :undecided => "{name} hasn't decided.\n"
+  }
 }
 
 fn open_objection(journal: Journal, id: EntryId) -> Text {
