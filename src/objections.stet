@@ -1,5 +1,6 @@
 // What has become of each objection or condition.
 import ./journal { EntryId, Journal }
+import ./proposals { has_accepted }
 
 // The rule in the spec's terms: another voice has to reply to the objection. A pass isn't a reply,
 // and nor is an edit of the proposal.
@@ -14,6 +15,18 @@ pub spec fn nobody_has_answered(journal: Journal, id: Int) -> Bool {
 
 pub spec fn was_withdrawn(journal: Journal, id: Int) -> Bool {
   any entry in journal.entries { entry.act is :response(to, :withdraw) and to == id }
+}
+
+// The entry objects to a line that isn't a wording. Neither has been withdrawn, and the line's
+// voice hasn't accepted the objection.
+pub spec fn still_divides(journal: Journal, id: Int) -> Bool {
+  journal.entries.get(id) is some(entry)
+    and entry.act is :response(to, :object(_) | :condition(_))
+    and journal.entries.get(to) is some(line)
+    and line.act is not :wording(_, _)
+    and not was_withdrawn(journal, id)
+    and not was_withdrawn(journal, to)
+    and not has_accepted(journal, line.voice, id)
 }
 
 pub fn is_unanswered(journal: Journal, id: EntryId) -> Bool {
@@ -52,6 +65,8 @@ pub fn is_withdrawn(journal: Journal, id: EntryId) -> Bool {
 // or the voice that it was aimed at agrees with it. An objection to a wording isn't counted here,
 // since only its own voice's next reply to that proposal settles it.
 pub fn is_dispute(journal: Journal, id: EntryId) -> Bool {
+  claim result == still_divides(journal, id)
+
   :response(to, :object(_) | :condition(_)) = journal.entries[id].act else return false
   line = journal.entries[to]
   if line.act is :wording(_, _) or is_withdrawn(journal, id) or is_withdrawn(journal, to) {

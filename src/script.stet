@@ -3,9 +3,13 @@
 import ./agenda
 import ./journal { EntryId, Journal, ProposalNumber, Response, VoiceId }
 import ./objections
+import ./outcomes
 import ./proposals { has_accepted, still_objects }
 
 pub fn text(journal: Journal) -> Text {
+  // Every entry is in it.
+  claim every id in 0..journal.entries.size { result.contains(speech(journal, id)) }
+
   // A conversation that was cut short says so.
   claim if agenda.next_turn(journal) is some(:opening(_) | :reply(_) | :reconsider(_)) {
     result.ends_with("(It stops here, with more still to be heard.)\n\n" + standing(journal))
@@ -13,7 +17,14 @@ pub fn text(journal: Journal) -> Text {
 
   var script = "A CHOIR OF ONE\n{journal.question}\nVoices: {journal.voices.join(", ")}\n\n"
   script += "THE CONVERSATION\n\n"
-  for id in 0..journal.entries.size { script += "{speech(journal, id)}\n" }
+  for id in 0..journal.entries.size {
+    invariant every earlier in 0..id { script.contains(speech(journal, earlier)) }
+
+    proof adding_loses_nothing(script, speech(journal, id))
+    proof adding_loses_nothing(script + speech(journal, id), "\n")
+    script += speech(journal, id) + "\n"
+  }
+
   if agenda.next_turn(journal) is not some(:floor(_)) {
     script += "(It stops here, with more still to be heard.)\n\n"
   }
@@ -64,21 +75,13 @@ table verb(response: Response) -> Str {
 }
 
 pub fn standing(journal: Journal) -> Text {
-  var agreed = List<Text>(), remaining = List<Text>()
-  for (proposal, wording) in proposals.all(journal) {
-    if proposals.is_agreed(journal, proposal) {
-      agreed.push(speech(journal, wording) + "  Every voice can live with it.\n")
-    } else {
-      remaining.push(open_proposal(journal, wording))
-    }
-  }
-
-  for id, entry in journal.entries {
-    :response(to, _) = entry.act else continue
-    is_open = objections.is_unanswered(journal, id) or objections.is_dispute(journal, id)
-    if is_open and not is_shown_with_proposal(journal, id, to) {
-      remaining.push(speech(journal, to) + indented(open_objection(journal, id)))
-    }
+  agreed = outcomes.wordings(journal, is_agreed: true)
+    .map(wording => speech(journal, wording) + "  Every voice can live with it.\n")
+  var remaining =
+    outcomes.wordings(journal, is_agreed: false).map(wording => open_proposal(journal, wording))
+  for id in outcomes.other_objections(journal) {
+    :response(to, _) = journal.entries[id].act else panic("an objection is a response")
+    remaining.push(speech(journal, to) + indented(open_objection(journal, id)))
   }
 
   "{section("AGREED", agreed)}\n{section("REMAINING DISAGREEMENTS", remaining)}"
@@ -115,14 +118,17 @@ fn open_objection(journal: Journal, id: EntryId) -> Text {
   speech(journal, id) + note
 }
 
-fn is_shown_with_proposal(journal: Journal, objection: EntryId, line: EntryId) -> Bool {
-  journal.entries[line].act is :wording(proposal, _)
-    and proposals.current_wording(journal, proposal) == line
-    and proposals.position(journal, journal.entries[objection].voice, line) == :objects(objection)
-}
-
 fn section(title: Str, items: [Text]) -> Text {
   "{title}\n\n{if items.is_empty() { "Nothing.\n" } else { items.join("\n") }}"
 }
 
 pub fn indented(lines: Str) -> Text { lines.lines().map(line => "  {line}\n").join("") }
+
+proof fn adding_loses_nothing(start: [u8], added: [u8]) {
+  claim (start + added).contains(added)
+  claim every part: [u8] {
+    if start.contains(part) { (start + added).contains(part) }
+  }
+
+  prove appears_at(start + added, added, start.size)
+}

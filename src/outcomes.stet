@@ -1,0 +1,88 @@
+// Sorts a conversation into what's agreed and what still divides the voices, for the script.
+import ./journal { EntryId, Journal }
+import ./objections { nobody_has_answered, still_divides }
+import ./proposals { everyone_has_accepted, is_latest_wording, still_objects }
+
+// The current wordings of the proposals that are agreed, or of those that aren't.
+pub fn wordings(journal: Journal, is_agreed: Bool) -> List<EntryId> {
+  claim every id: EntryId { result.has(id) == is_proposal(journal, id, is_agreed) }
+
+  var found = List<EntryId>()
+  for done, (proposal, wording) in proposals.all(journal) {
+    invariant every id: EntryId {
+      found.has(id)
+        == (is_proposal(journal, id, is_agreed)
+          and journal.entries[id].act is :wording(number, _)
+          and number <= done)
+    }
+
+    if proposals.is_agreed(journal, proposal) == is_agreed { found.push(wording) }
+  }
+
+  found
+}
+
+// The objections that remain, apart from those that are shown with an open proposal.
+pub fn other_objections(journal: Journal) -> List<EntryId> {
+  claim every id: EntryId { result.has(id) == remains_by_itself(journal, id) }
+
+  var found = List<EntryId>()
+  for id, entry in journal.entries {
+    invariant every earlier: EntryId {
+      found.has(earlier) == (earlier < id and remains_by_itself(journal, earlier))
+    }
+
+    :response(to, _) = entry.act else continue
+    is_open = objections.is_unanswered(journal, id) or objections.is_dispute(journal, id)
+    if is_open and not is_shown_with_proposal(journal, id, to) { found.push(id) }
+  }
+
+  found
+}
+
+fn is_shown_with_proposal(journal: Journal, objection: EntryId, line: EntryId) -> Bool {
+  require objection < journal.entries.size
+  claim if journal.entries[objection].act is :response(to, _) and to == line {
+    result == stands_against_proposal(journal, objection)
+  }
+
+  journal.entries[line].act is :wording(proposal, _)
+    and proposals.current_wording(journal, proposal) == line
+    and proposals.position(journal, journal.entries[objection].voice, line) == :objects(objection)
+}
+
+// An objection can't be hidden by listing its proposal as agreed.
+pub proof fn an_objection_keeps_its_proposal_open(journal: Journal, id: EntryId) {
+  require stands_against_proposal(journal, id)
+  claim journal.entries[id].act is :response(to, _) and is_proposal(journal, to, is_agreed: false)
+
+  entry = journal.entries[id]
+  :response(wording, _) = entry.act else return
+  :wording(proposal, _) = journal.entries[wording].act else return
+  prove not proposals.has_accepted(journal, entry.voice, wording)
+  prove every other in 0..journal.entries.size {
+    if is_latest_wording(journal, proposal, other) { other == wording }
+  }
+}
+
+spec fn remains_by_itself(journal: Journal, id: Int) -> Bool {
+  (nobody_has_answered(journal, id) or still_divides(journal, id))
+    and not stands_against_proposal(journal, id)
+}
+
+// The entry is the current wording of a proposal that's agreed, or of one that isn't.
+spec fn is_proposal(journal: Journal, id: Int, is_agreed: Bool) -> Bool {
+  journal.entries.get(id) is some(entry)
+    and entry.act is :wording(proposal, _)
+    and is_latest_wording(journal, proposal, id)
+    and everyone_has_accepted(journal, proposal) == is_agreed
+}
+
+spec fn stands_against_proposal(journal: Journal, id: Int) -> Bool {
+  journal.entries.get(id) is some(entry)
+    and entry.act is :response(to, _)
+    and journal.entries.get(to) is some(line)
+    and line.act is :wording(proposal, _)
+    and is_latest_wording(journal, proposal, to)
+    and still_objects(journal, entry.voice, to, id)
+}
