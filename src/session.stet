@@ -4,7 +4,7 @@ import ./agenda { Turn }
 import ./journal { Act, Entry, EntryId, Journal, Response }
 import ./moves { Move }
 import ./objections { nobody_has_answered }
-import ./proposals
+import ./proposals { is_latest_wording }
 
 pub table Problem  | message: Str {
   out_of_turn      | "That isn't one of this turn's choices."
@@ -21,6 +21,9 @@ pub fn Session.turn(self) -> Turn? { agenda.next_turn(@journal, @quiet_voices) }
 
 // Returns the entry that was recorded. Passing on the open floor records none.
 pub fn Session.play(edit self, move: Move) -> EntryId? {
+  // A move is refused only if it doesn't suit the turn.
+  claim (old self).turn() is some(turn) and succeeds == suits(old @journal, turn, move)
+
   // A move adds at most one entry, and a refused move changes nothing.
   claim if fails { identical(self, old self) }
   claim if succeeds and result is none {
@@ -61,18 +64,48 @@ pub fn Session.play(edit self, move: Move) -> EntryId? {
 // The entry is in the name of the voice that was asked, and has the move's words and no others. If
 // it's a reply, it's the one that the voice gave, to the line that it was asked about.
 spec fn is_faithful(journal: Journal, turn: Turn, move: Move, entry: Entry) -> Bool {
-  entry.voice == turn.voice(journal) and match entry.act {
+  is_asked(journal, turn, entry.voice) and match entry.act {
     :statement(words) => move is :say(typed) and words == typed
     :wording(proposal, words) => match move {
-      :propose(typed) => words == typed
+      :propose(typed) => words == typed and every earlier in journal.entries {
+        if earlier.act is :wording(number, _) { number < proposal }
+      }
       :reword(edited, typed) => words == typed and proposal == edited
       else => false
     }
-    :response(_, :revisit) => move is :revisit(_)
+    :response(to, :revisit) =>
+      move is :revisit(proposal) and is_latest_wording(journal, proposal, to)
     :response(to, response) => move is :respond(given) and response == given and match turn {
       :reply(pairing) => to == pairing.line
       :reconsider(objection) => to == objection
       :opening(_) | :floor(_) => false
+    }
+  }
+}
+
+spec fn is_asked(journal: Journal, turn: Turn, voice: Int) -> Bool {
+  match turn {
+    :opening(asked) | :floor(asked) => voice == asked
+    :reply(pairing) => voice == pairing.listener
+    :reconsider(id) => journal.entries.get(id) is some(objection) and voice == objection.voice
+  }
+}
+
+// The moves that README.md offers on each turn.
+spec fn suits(journal: Journal, turn: Turn, move: Move) -> Bool {
+  match move {
+    :say(_) | :propose(_) => true
+    :respond(:agree(_) | :object(_) | :condition(_)) => turn is :reply(_)
+    :respond(:pass) => turn is :reply(_) | :floor(_)
+    :respond(:stand | :withdraw) => turn is :reconsider(_)
+    :respond(:revisit) => false
+    :revisit(proposal) => any id in 0..journal.entries.size {
+      is_latest_wording(journal, proposal, id)
+    }
+    :reword(proposal, typed) => any id, entry in journal.entries {
+      is_latest_wording(journal, proposal, id)
+        and entry.act is :wording(_, words)
+        and words != typed
     }
   }
 }
