@@ -58,11 +58,7 @@ pub proof fn an_objection_keeps_its_proposal_open(journal: Journal, id: EntryId)
 
   entry = journal.entries[id]
   :response(wording, _) = entry.act else return
-  :wording(proposal, _) = journal.entries[wording].act else return
   prove not proposals.has_accepted(journal, entry.voice, wording)
-  prove every other in 0..journal.entries.size {
-    if is_latest_wording(journal, proposal, other) { other == wording }
-  }
 }
 
 spec fn remains_by_itself(journal: Journal, id: Int) -> Bool {

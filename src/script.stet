@@ -20,8 +20,6 @@ pub fn text(journal: Journal) -> Text {
   for id in 0..journal.entries.size {
     invariant every earlier in 0..id { script.contains(speech(journal, earlier)) }
 
-    proof adding_loses_nothing(script, speech(journal, id))
-    proof adding_loses_nothing(script + speech(journal, id), "\n")
     script += speech(journal, id) + "\n"
   }
 
@@ -123,12 +121,3 @@ fn section(title: Str, items: [Text]) -> Text {
 }
 
 pub fn indented(lines: Str) -> Text { lines.lines().map(line => "  {line}\n").join("") }
-
-proof fn adding_loses_nothing(start: [u8], added: [u8]) {
-  claim (start + added).contains(added)
-  claim every part: [u8] {
-    if start.contains(part) { (start + added).contains(part) }
-  }
-
-  prove appears_at(start + added, added, start.size)
-}
