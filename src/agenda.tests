@@ -42,6 +42,13 @@ test "an objection that everyone dodges goes around until its voice withdraws it
   expect next_turn(journal) == asks(cautious, 4)
 }
 
+test "a withdrawn objection isn't replayed to the voice that it was aimed at" {
+  var journal = opened()
+  journal.record(objects(cautious, 2))
+  journal.record(responds(cautious, 3, :withdraw))
+  expect next_turn(journal) == asks(restless, 0)
+}
+
 test "a quarrel draws in the third voice, and then unwinds" {
   var journal = opened()
   play(edit journal, asks(restless, 0), objects(restless, 0))

@@ -89,6 +89,14 @@ test "an opening is kept whole, even if it reads like a move" with scenarios {
   })
 }
 
+test "/script shows the conversation so far, and the session goes on" with scenarios {
+  with_tool(() => {
+    output = output_for("{setup}Stay.\n/script\nGo.\n")
+    expect output.count("THE CONVERSATION\n\n[1] Cautious says:\n  | Stay.\n") == 2
+    expect output.count("[2] Restless says:\n  | Go.\n") == 1
+  })
+}
+
 test "lines may end with CR LF" with scenarios {
   with_tool(() => {
     input = "{setup}{openings}object No.\nagree\n"
@@ -211,6 +219,33 @@ test "a journal that's begun elsewhere during the setup isn't written over" with
     expect slow.wait_for_exit(1m) == 1
     expect slow.stdout().contains("A CHOIR OF ONE\nShould I quit?\nVoices: Bold, Tired\n")
     expect read_file("j") == kept
+  })
+}
+
+test "an agreement that couldn't be saved isn't announced" with scenarios {
+  with_tool(() => {
+    process = start_command("j")
+    process.type_text("{setup}{openings}propose Visit.\nagree\n")
+    expect becomes_true(1s, () => process.stdout().contains("these are your words"))
+
+    main_host().edit_disk(disk => { disk.free_bytes = 0 })
+    process.type_text("agree\n")
+    expect process.wait_for_exit(1m) == 1
+    expect not process.stdout().contains("Proposal 1 is agreed")
+  })
+}
+
+test "a journal that's deleted during a session isn't brought back" with scenarios {
+  with_tool(() => {
+    process = start_command("j")
+    process.type_text(setup)
+    expect becomes_true(1s, () => process.stdout().contains("where do you stand?"))
+
+    main_host()
+      .edit_disk(disk => disk.files.retain((path, _) => path != "j" and not path.ends_with("/j")))
+    process.type_text("Stay.\n")
+    expect process.wait_for_exit(1m) == 1
+    expect process.stdout().contains("  | Stay.\n") and read_file("j") is none
   })
 }
 

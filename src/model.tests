@@ -253,6 +253,11 @@ fn Model.check_remarks(self, prompt: Str, turn: Turn, voice: Int, about: Int) {
     == (has_objected or (turn is :reconsider(_) and not is_waiting))
   expect prompt.contains("you haven't replied to Voice{speaker} yet")
     == (verb is :say and @reply_count(voice, about) == 0)
+  if @lines[about].proposal is some(number) and not is_undecided_author {
+    expect prompt.contains("you live with proposal {number}") != has_accepted
+    expect prompt.contains("you still live with proposal {number}") == has_accepted
+  }
+
   expect prompt.contains("can you still live with") == has_accepted
   expect prompt.contains("to stay as you are") == (has_accepted or has_objected)
   expect prompt.contains("these are your words") == is_undecided_author
@@ -331,7 +336,17 @@ fn play(edit session: Session, edit model: Model, turn: Turn, verb: Verb, propos
   if about is some(line) {
     expect quoted.has(line)
     model.check_remarks(prompt, turn, voice, line)
+
+    // An objection is replayed with every answer that it has had.
+    if model.lines[line].verb is :object | :condition {
+      for id, answer in model.lines {
+        if answer.about == line and has_words(answer.verb) { expect quoted.has(id) }
+      }
+    }
   }
+
+  expect prompts.warning_before_end(session.journal).map(warning => "{warning.cut(' ').0}")
+    == model.unanswered.first().map(id => "Voice{model.lines[id].voice}")
 
   number = if verb is :reword | :revisit { " {proposal}" } else { "" }
   words = if has_words(verb) { " words {model.lines.size}." } else { "" }
