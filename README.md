@@ -47,23 +47,44 @@ The session ends when everything has been heard and each voice in a row has noth
     END
 
 ## What's proved
+The proofs are about calls that return. That none crashes is only tested.
+
 - **No words are put in a voice's mouth.** A move is recorded for the voice whose turn it is, with
   that move's words and no others. A reply is the one that was given, to the line that was asked
-  about. Reading a typed line as a move, and printing the words under the right name, are only
-  tested.
+  about. A quoted line begins with its own voice's name, and ends with its words. Reading a typed
+  line as a move, including refusing `agree if …`, and the rest of a heading, such as "agrees with",
+  are only tested.
 - **A proposal is agreed exactly when every voice has accepted its current wording,** and hasn't
-  objected or set a condition since. An edit reopens it.
+  objected or set a condition since. An edit reopens it. The news after an `agree` to a proposal
+  calls it agreed exactly then, and no other entry brings that news. The line for a voice under an
+  open proposal says "can live with it" if it has accepted, quotes its objection if one stands, and
+  otherwise says "hasn't decided". Putting those lines together and printing them are only tested.
 - **No voice is passed over.** While an objection or a condition has no answer, the next turn puts
-  the oldest such one to another voice, or goes to the objector, and no voice can reply to anything
-  else. Only another voice can answer it, and only its own voice can withdraw it.
-- **The most avoided pairing is chosen** from those that are due. Finding which are due, and
-  counting the replies, are only tested.
-- **A move never changes or removes an earlier entry,** and a refused move changes nothing.
+  the oldest such one to another voice, or goes to the objector once all the others have passed, and
+  no voice can reply to anything else. Only another voice can answer it, and only its own voice can
+  stand by it or withdraw it.
+- **The most avoided pairing is chosen.** Whenever a voice is asked to reply, that pairing is due,
+  no other that's due comes earlier in the order in NOTES.md, and none in the same place has had
+  fewer replies. The floor doesn't open, and the session doesn't end by itself, while one is due.
+  src/due.stet says what's due. Ties, the openings, when an answered objector is asked whether it
+  stands, and who gets the floor are only tested.
+- **The script has every entry,** and says that it stops early if an opening or an answer is owed
+  next. The proposals that are picked as agreed, and the proposals and objections that are picked
+  as remaining, are exactly the right ones. The order of the entries, and writing what was picked
+  under its heading, are only tested.
+- **A move is refused only if it doesn't suit the turn,** names no proposal, or rewords one to what
+  it already says. A refused move changes nothing, and no move changes or removes an earlier entry.
 
 ## What's only tested
-- The prompts and the script, including that it has every line and every remaining disagreement.
-  Generated sessions are compared with a separate model of the rules.
-- That every move that fits its turn is accepted, and a session can always be brought to its end.
-- Saving: a kill, a power cut or a failing disk leaves the old journal or the new one, and two
-  sessions don't write over each other. That a file is a sound journal is checked each time it's
-  opened.
+- Each turn, what the prompts and the news say about the voices, and the script, in generated
+  sessions that are compared with a separate model of the rules.
+- That a session can always be brought to its end, even from a file that was edited by hand.
+- The terminal: the setup, the commands, and that an entry is saved before anything more is said.
+- Saving: a journal reads back as it was, and a kill, a power cut or a failing disk leaves the old
+  journal or the new one. Two sessions don't write over each other, and one that can't save prints
+  its script.
+
+## What's checked as it runs
+- That a file is a sound journal, each time it's opened, and that nothing else has changed it, at
+  each save.
+- That each new entry fits the conversation before it.

@@ -55,8 +55,7 @@ pub fn next_turn(journal: Journal, quiet_voices: Size = 0) -> Turn? {
   // A line is replayed to the most avoided of the pairings that are due first.
   claim if result is some(:reply(chosen)) { is_next(journal, chosen) }
 
-  // An unanswered objection goes back to its own voice only once every other voice has passed on
-  // it.
+  // An unanswered objection goes back to its own voice only once all the others have passed on it.
   claim if result is some(:reconsider(id)) and nobody_has_answered(journal, id) {
     every pairing: Pairing { not (pairing.line == id and is_due(journal, pairing)) }
   }
