@@ -81,6 +81,29 @@ test "a whole session is told of its agreement, and ends by itself" with scenari
   })
 }
 
+test "a yes is never reported without the words that came with it" with scenarios {
+  with_tool(() => {
+    output = output_for("{setup}{openings}propose Go in May.\nagree once we've saved\nagree\n")
+    expect output.contains(
+      "    | once we've saved\n  Restless hasn't decided.\nRestless, these are your words."
+    )
+    expect output.ends_with("""
+      AGREED
+
+      [3] Restless puts forward proposal 1:
+        | Go in May.
+        Every voice can live with it.
+        [4] Cautious agrees with proposal 1 [3]:
+          | once we've saved
+
+      REMAINING DISAGREEMENTS
+
+      Nothing.
+
+      """)
+  })
+}
+
 test "an opening is kept whole, even if it reads like a move" with scenarios {
   with_tool(() => {
     output = output_for("{setup}\npass\nsay no\n")
