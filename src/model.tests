@@ -18,7 +18,7 @@ type Line { voice: Int, verb: Verb, about: Int?, proposal: Int? }
 
 type Proposal {
   wording: Int,
-  accepted: Set<Int> = Set(),
+  accepted: Map<Int, Int> = Map(),  // From a voice to the line in which it said yes.
   objections: Map<Int, Int> = Map(),
   settled: Set<Int> = Set(),  // The voices that aren't to be asked about this wording again.
 }
@@ -91,9 +91,9 @@ fn Model.add_reply(edit self, id: Int, about: Int) {
 
   for edit proposal in @proposals {
     if proposal.wording != about { continue }
-    proposal.accepted.retain(other => other != voice)
+    proposal.accepted.retain((other, _) => other != voice)
     proposal.objections.retain((other, _) => other != voice)
-    if verb is :agree { proposal.accepted.add(voice) } else { proposal.objections[voice] = id }
+    if verb is :agree { proposal.accepted[voice] = id } else { proposal.objections[voice] = id }
   }
 }
 
@@ -263,6 +263,8 @@ fn Model.check_remarks(self, prompt: Str, turn: Turn, voice: Int, about: Int) {
   expect prompt.contains("these are your words") == is_undecided_author
   if proposal is some(asked) and voice == speaker and not has_objected {
     expect rows_starting(prompt, "Voice").filter(row => not row.contains(",")) == @stances(asked)
+    expect Set.of(@quoted_lines(prompt))
+      == Set.of([about] + asked.accepted.values() + asked.objections.values())
   }
 }
 
@@ -296,10 +298,13 @@ fn Model.check_script(self, journal: Journal) {
   for index, proposal in @proposals {
     is_agreed = proposal.accepted.size == @voice_count
     expect proposals.is_agreed(journal, index + 1) == is_agreed
+
+    // Wherever a voice is said to live with a proposal, the words of its yes are quoted.
+    yeses = proposal.accepted.entry_list().sorted_by(yes => yes.key).map(yes => yes.value)
     if is_agreed {
-      expected_agreed.push(proposal.wording)
+      expected_agreed += [proposal.wording] + yeses
     } else {
-      expected_remaining.add(proposal.wording)
+      expected_remaining.extend([proposal.wording] + yeses)
       expected_stances += @stances(proposal)
     }
 

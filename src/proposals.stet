@@ -36,6 +36,15 @@ pub spec fn everyone_has_accepted(journal: Journal, proposal: Int) -> Bool {
   }
 }
 
+// The entry is the voice's yes to this wording, which it hasn't replied to again.
+pub spec fn still_accepts(journal: Journal, voice: Int, wording: Int, id: Int) -> Bool {
+  journal.entries.get(id) is some(entry)
+    and entry.voice == voice
+    and entry.act is :response(to, :agree(_))
+    and to == wording
+    and has_not_replied_since(journal, voice, wording, id)
+}
+
 // The entry is the voice's objection to this wording, which it hasn't withdrawn or replied to
 // again.
 pub spec fn still_objects(journal: Journal, voice: Int, wording: Int, id: Int) -> Bool {
@@ -44,11 +53,16 @@ pub spec fn still_objects(journal: Journal, voice: Int, wording: Int, id: Int) -
     and entry.act is :response(to, :object(_) | :condition(_))
     and to == wording
     and not objections.was_withdrawn(journal, id)
-    and every later in id + 1..journal.entries.size {
-      not (journal.entries[later].voice == voice
-        and journal.entries[later].act is :response(about, :agree(_) | :object(_) | :condition(_))
-        and about == wording)
-    }
+    and has_not_replied_since(journal, voice, wording, id)
+}
+
+spec fn has_not_replied_since(journal: Journal, voice: Int, wording: Int, id: Int) -> Bool {
+  every later, entry in journal.entries {
+    not (later > id
+      and entry.voice == voice
+      and entry.act is :response(about, :agree(_) | :object(_) | :condition(_))
+      and about == wording)
+  }
 }
 
 pub fn current_wording(journal: Journal, proposal: Int) -> EntryId? {

@@ -4,7 +4,7 @@ import ./agenda
 import ./journal { EntryId, Journal, ProposalNumber, Response, VoiceId }
 import ./objections
 import ./outcomes
-import ./proposals { has_accepted, still_objects }
+import ./proposals { has_accepted, still_accepts, still_objects }
 
 pub fn text(journal: Journal) -> Text {
   // Every entry is in it.
@@ -93,7 +93,13 @@ pub fn open_proposal(journal: Journal, wording: EntryId) -> Text {
 
 fn stance(journal: Journal, voice: VoiceId, wording: EntryId) -> Text {
   claim if has_accepted(journal, voice, wording) {
-    result == "{journal.voices[voice]} can live with it.\n"
+    // A yes may come with a proviso, so it's never reported without its words.
+    any id, entry in journal.entries {
+      still_accepts(journal, voice, wording, id)
+        and result
+          == "{journal.voices[voice]} can live with it.\n"
+            + if entry.act is :response(_, :agree(some(_))) { speech(journal, id) } else { "" }
+    }
   } else if any id in 0..journal.entries.size { still_objects(journal, voice, wording, id) } {
     every id in 0..journal.entries.size {
       if still_objects(journal, voice, wording, id) { result.starts_with(speech(journal, id)) }
