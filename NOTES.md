@@ -43,6 +43,8 @@
 - `agree` followed by "if", "only if", "but only", "unless", "provided" or "as long as" is refused,
   since it's probably a condition. Only the letters count, in either case, so `agree (If, say, …)`
   is refused too. A condition that's worded any other way is recorded as the `agree` that was typed.
+- Wherever the journal says that a voice can live with a proposal, it quotes any words that came
+  with that voice's latest `agree`.
 - Words lose the space around them and nothing else. A line that isn't UTF-8, or has a control
   character other than a tab, is refused. A line that begins with `/` is always a command.
 - With an objection unanswered, `/end` has to be typed twice. The end of the input ends at once.

@@ -57,8 +57,9 @@ The proofs are about calls that return. That none crashes is only tested.
 - **A proposal is agreed exactly when every voice has accepted its current wording,** and hasn't
   objected or set a condition since. An edit reopens it. The news after an `agree` to a proposal
   calls it agreed exactly then, and no other entry brings that news. The line for a voice under an
-  open proposal says "can live with it" if it has accepted, quotes its objection if one stands, and
-  otherwise says "hasn't decided". Putting those lines together and printing them are only tested.
+  open proposal says "can live with it" if it has accepted, with any words that came with its yes,
+  quotes its objection if one stands, and otherwise says "hasn't decided". Putting those lines
+  together, quoting the yeses under an agreed proposal, and printing them are only tested.
 - **No voice is passed over.** While an objection or a condition has no answer, the next turn puts
   the oldest such one to another voice, or goes to the objector once all the others have passed, and
   no voice can reply to anything else. Only another voice can answer it, and only its own voice can

@@ -91,7 +91,7 @@ fn weigh_wording(journal: Journal, pairing: Pairing, proposal: Int) -> Text {
   is_author = journal.entries[wording].voice == listener
   replay = match position {
     :objects(objection) => speech(journal, wording) + indented(with_answers(journal, objection))
-    :accepts | :undecided => if is_author {
+    :accepts(_) | :undecided => if is_author {
       script.open_proposal(journal, wording)
     } else {
       speech(journal, wording)
@@ -100,7 +100,7 @@ fn weigh_wording(journal: Journal, pairing: Pairing, proposal: Int) -> Text {
 
   question: Text = match position {
     :objects(_) => "you've been answered. Can you live with proposal {proposal} now?"
-    :accepts => "can you still live with proposal {proposal}?"
+    :accepts(_) => "can you still live with proposal {proposal}?"
     :undecided if is_author => "these are your words. Can you live with them yourself?"
     :undecided => "can you live with proposal {proposal}?"
   }

@@ -3,7 +3,7 @@
 import ./journal { EntryId, Journal, ProposalNumber, VoiceId }
 import ./objections
 
-pub type Position = accepts | objects(EntryId) | undecided
+pub type Position = accepts(EntryId) | objects(EntryId) | undecided
 
 // The entry is a wording of the proposal, and no later entry is.
 pub spec fn is_latest_wording(journal: Journal, proposal: Int, id: Int) -> Bool {
@@ -90,13 +90,14 @@ pub fn all(journal: Journal) -> List<(ProposalNumber, EntryId)> {
 
 // Withdrawing an objection isn't accepting, so it leaves the voice undecided.
 pub fn position(journal: Journal, voice: VoiceId, wording: EntryId) -> Position {
-  claim (result is :accepts) == has_accepted(journal, voice, wording)
+  claim (result is :accepts(_)) == has_accepted(journal, voice, wording)
+  claim if result is :accepts(yes) { still_accepts(journal, voice, wording, yes) }
   claim every id in 0..journal.entries.size {
     (result is :objects(found) and found == id) == still_objects(journal, voice, wording, id)
   }
 
   reply = journal.last_reply(voice, wording) else return :undecided
-  if not journal.entries[reply].is_objection() { return :accepts }
+  if not journal.entries[reply].is_objection() { return :accepts(reply) }
   if objections.is_withdrawn(journal, reply) { :undecided } else { :objects(reply) }
 }
 
@@ -112,7 +113,7 @@ pub fn is_agreed(journal: Journal, proposal: Int) -> Bool {
 
   wording = current_wording(journal, proposal) else return false
   for voice in 0..journal.voices.size {
-    if position(journal, voice, wording) is not :accepts { return false }
+    if position(journal, voice, wording) is not :accepts(_) { return false }
   }
 
   true

@@ -73,8 +73,8 @@ table verb(response: Response) -> Str {
 }
 
 pub fn standing(journal: Journal) -> Text {
-  agreed = outcomes.wordings(journal, is_agreed: true)
-    .map(wording => speech(journal, wording) + "  Every voice can live with it.\n")
+  agreed =
+    outcomes.wordings(journal, is_agreed: true).map(wording => agreed_proposal(journal, wording))
   var remaining =
     outcomes.wordings(journal, is_agreed: false).map(wording => open_proposal(journal, wording))
   for id in outcomes.other_objections(journal) {
@@ -83,6 +83,16 @@ pub fn standing(journal: Journal) -> Text {
   }
 
   "{section("AGREED", agreed)}\n{section("REMAINING DISAGREEMENTS", remaining)}"
+}
+
+fn agreed_proposal(journal: Journal, wording: EntryId) -> Text {
+  var shown = speech(journal, wording) + "  Every voice can live with it.\n"
+  for voice in 0..journal.voices.size {
+    :accepts(yes) = proposals.position(journal, voice, wording) else panic("every voice accepts it")
+    shown += indented(words_of_yes(journal, yes))
+  }
+
+  shown
 }
 
 pub fn open_proposal(journal: Journal, wording: EntryId) -> Text {
@@ -111,10 +121,14 @@ fn stance(journal: Journal, voice: VoiceId, wording: EntryId) -> Text {
 
   name = journal.voices[voice]
   match proposals.position(journal, voice, wording) {
-    :accepts => "{name} can live with it.\n"
+    :accepts(yes) => "{name} can live with it.\n" + words_of_yes(journal, yes)
     :objects(objection) => open_objection(journal, objection)
     :undecided => "{name} hasn't decided.\n"
   }
+}
+
+fn words_of_yes(journal: Journal, yes: EntryId) -> Text {
+  if journal.entries[yes].words() is none { "" } else { speech(journal, yes) }
 }
 
 fn open_objection(journal: Journal, id: EntryId) -> Text {
