@@ -1,0 +1,41 @@
+#!/usr/bin/env python3
+# Types long lines at a real terminal, which on Linux echoes all of a line and then passes on only
+# its start.
+import json
+import os
+import pty
+import subprocess
+import sys
+import termios
+
+if sys.platform != "linux":
+    with open(os.environ["SKIP_FILE"], "w") as reason:
+        reason.write("this is about Linux's terminals")
+    sys.exit()
+
+
+# Returns what the program printed, and the journal that it saved.
+def type_lines(lines):
+    keyboard, terminal = pty.openpty()
+    modes = termios.tcgetattr(terminal)
+    modes[3] &= ~termios.ECHO  # Nothing reads the echo.
+    termios.tcsetattr(terminal, termios.TCSANOW, modes)
+    with open("out", "w") as out:
+        program = subprocess.Popen([os.environ["PROGRAM"], "j"], stdin=terminal, stdout=out)
+
+    os.close(terminal)
+    with open(keyboard, "wb") as keys:
+        keys.write("".join(line + "\n" for line in lines + ["/end"]).encode())
+        keys.flush()
+        assert program.wait(timeout=30) == 0
+
+    with open("out", encoding="utf-8") as out, open("j", encoding="utf-8") as saved:
+        result = out.read(), json.load(saved)
+
+    os.remove("j")
+    return result
+
+
+printed, journal = type_lines(["Move?", "Cautious", "Restless", "", "word " * 1200 + "But no."])
+assert journal["entries"] == [], "a line was recorded without its end"
+assert "may have cut it short" in printed
