@@ -39,3 +39,25 @@ def type_lines(lines):
 printed, journal = type_lines(["Move?", "Cautious", "Restless", "", "word " * 1200 + "But no."])
 assert journal["entries"] == [], "a line was recorded without its end"
 assert "may have cut it short" in printed
+
+# Wherever words are typed, they're kept whole, or refused with the reason. Those that fit are kept.
+setup = ["Move?", "Cautious", "Restless", ""]
+places = [
+    ([], "", setup),
+    (setup[:1], "", setup[1:]),
+    (setup, "", []),
+    (setup + ["Stay.", "Go."], "propose ", []),
+]
+for before, verb, after in places:
+    for filler in ["x", " ", "é", "語"]:
+        for size in [100, 1024, *range(4093, 4099), 9000]:
+            room = size - len(verb + "BEGIN" + "END")
+            count, spare = divmod(room, len(filler.encode()))
+            words = "BEGIN" + "x" * spare + filler * count + "END"
+            printed, journal = type_lines(before + [verb + words] + after)
+            saved = json.dumps(journal, ensure_ascii=False)
+            case = f"{size} bytes of {filler!r} after {before}"
+            if "BEGIN" in saved or size < 4095:
+                assert f'"{words}"' in saved, f"{case} weren't kept whole"
+            else:
+                assert "may have cut it short" in printed, f"{case} were dropped with no reason"
