@@ -47,6 +47,8 @@
   with that voice's latest `agree`.
 - Words lose the space around them and nothing else. A line that isn't UTF-8, or has a control
   character other than a tab, is refused. A line that begins with `/` is always a command.
+- A Linux terminal cuts a longer line to 4,095 bytes, so a line that arrives from a terminal at that
+  size is refused. Piped input has no limit.
 - With an objection unanswered, `/end` has to be typed twice. The end of the input ends at once.
 - If a save fails, or something else has changed the file, the session prints its script, so that no
   words are lost, and exits with 1. A file that isn't a sound journal, even an empty one, is left

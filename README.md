@@ -80,7 +80,8 @@ The proofs are about calls that return. That none crashes is only tested.
 - Each turn, what the prompts and the news say about the voices, and the script, in generated
   sessions that are compared with a separate model of the rules.
 - That a session can always be brought to its end, even from a file that was edited by hand.
-- The terminal: the setup, the commands, and that an entry is saved before anything more is said.
+- The terminal: the setup, the commands, that a line too long for the terminal is refused, and that
+  an entry is saved before anything more is said.
 - Saving: a journal reads back as it was, and a kill, a power cut or a failing disk leaves the old
   journal or the new one. Two sessions don't write over each other, and one that can't save prints
   its script.

@@ -120,6 +120,13 @@ test "/script shows the conversation so far, and the session goes on" with scena
   })
 }
 
+test "a piped line is kept, even at the size where a terminal cuts one" with scenarios {
+  with_tool(() => {
+    line = "x".repeat(4095)
+    expect output_for("{setup}{line}\n").contains("  | {line}\n")
+  })
+}
+
 test "lines may end with CR LF" with scenarios {
   with_tool(() => {
     input = "{setup}{openings}object No.\nagree\n"

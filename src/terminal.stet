@@ -14,6 +14,9 @@ type Command = help | status | script | end
 
 type Input = text(Text) | command(Command) | closed
 
+// A Linux terminal passes on this many bytes of a longer line, though it echoes them all.
+const cut_line_size = 4095
+
 pub fn show(lines: Str) {
   for line in lines.lines() { Console.print(line) }
 }
@@ -22,6 +25,11 @@ pub fn show(lines: Str) {
 fn read_input(edit reader: io.Reader) -> Input {
   loop {
     bytes = reader.read_line() else return :closed
+    if bytes.size == cut_line_size and Terminal.is_terminal(:input) {
+      show("That line is so long that the terminal may have cut it short. Try a shorter one.")
+      continue
+    }
+
     line = bytes.utf8() else {
       show("That line isn't UTF-8 text.")
       continue
