@@ -21,6 +21,8 @@ test "the journal doesn't guess" {
   expect parse(each("pass for now", "revisit 1 please")) fails Problem.extra_words
 }
 
+test "a negated agree isn't taken for a yes" { expect parse("!agree") fails Problem.unknown_verb }
+
 test "a control character is refused, even where it could pass for a space" {
   expect parse(each("say\u{b}Go.", "say Go.\u{c}", "\ragree")) fails words.Problem.control_character
 }
