@@ -23,6 +23,24 @@ test "the journal doesn't guess" {
 
 test "a negated agree isn't taken for a yes" { expect parse("!agree") fails Problem.unknown_verb }
 
+test "nothing that's typed before a verb is thrown away" {
+  mark = Char(u8(each(33..127)))
+  move = each(
+    "agree",
+    "agree Yes.",
+    "object No.",
+    "condition Save.",
+    "pass",
+    "stand",
+    "withdraw",
+    "say Hi.",
+    "propose Go.",
+    "reword 1 Go.",
+    "revisit 1",
+  )
+  expect parse("{mark}{each("", " ")}{move}") fails Problem.unknown_verb
+}
+
 test "a control character is refused, even where it could pass for a space" {
   expect parse(each("say\u{b}Go.", "say Go.\u{c}", "\ragree")) fails words.Problem.control_character
 }
