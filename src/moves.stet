@@ -34,7 +34,7 @@ pub fn Move.words(self) -> Str? {
 pub fn parse(line: Str) -> Move {
   words.refuse_control_characters(line)
   (verb, rest) = split_first_word(line)
-  match verb.lower_ascii().trim_chars(ascii_set(":,.!")) {
+  match verb.lower_ascii().trim_end_chars(ascii_set(":,.!")) {
     "agree" => :respond(:agree(agreement_words(rest)))
     "object" => :respond(:object(words.from_typed(rest)))
     "condition" => :respond(:condition(words.from_typed(rest)))
