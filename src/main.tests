@@ -112,6 +112,13 @@ test "an opening is kept whole, even if it reads like a move" with scenarios {
   })
 }
 
+test "/help at an opening says that it takes no move, before it offers any" with scenarios {
+  with_tool(() => {
+    (before, some(_)) = output_for("{setup}/help\n").cut_text("  pass ") else panic("no help")
+    expect before.contains("An opening takes no move")
+  })
+}
+
 test "/script shows the conversation so far, and the session goes on" with scenarios {
   with_tool(() => {
     output = output_for("{setup}Stay.\n/script\nGo.\n")
