@@ -7,7 +7,9 @@ import ./proposals
 import ./script { indented, speech }
 
 pub const help: Str = """
-  Write as the voice that's being asked. Begin the line with its move:
+  Write as the voice that's being asked. An opening takes no move: the whole line is its words.
+  After the openings, begin the line with the voice's move.
+  When a line is replayed to a voice:
     agree [WORDS]      it can live with the line that was replayed
     object WORDS       it can't
     condition WORDS    it could, if something changed
@@ -15,7 +17,7 @@ pub const help: Str = """
   When a voice is asked about its own objection:
     stand              it still objects
     withdraw           it takes the objection back
-  After the openings, on any turn, without using the turn up:
+  On any turn after the openings (a question that's owed comes back, but may not be next):
     propose WORDS      put forward a proposal, which every voice will be asked about
     reword N WORDS     edit proposal N, so that every voice has to accept it again
     revisit N          have this voice asked about proposal N again
