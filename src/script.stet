@@ -33,7 +33,14 @@ pub fn text(journal: Journal) -> Text {
 // The only place where words are shown as a voice's. Prompts replay lines through it too.
 pub fn speech(journal: Journal, id: EntryId) -> Text {
   claim result.starts_with("[{id + 1}] {journal.voices[journal.entries[id].voice]} ")
-  claim if journal.entries[id].words() is some(words) { result.ends_with(":\n  | {words}\n") }
+
+  // It ends with the entry's words. An entry that has none ends with its heading.
+  claim match journal.entries[id].act {
+    :statement(words) | :wording(_, words) => result.ends_with(":\n  | {words}\n")
+    :response(_, :agree(some(words)) | :object(words) | :condition(words)) =>
+      result.ends_with(":\n  | {words}\n")
+    :response(to, _) => result.ends_with(" [{to + 1}].\n")
+  }
 
   entry = journal.entries[id]
   heading = "[{id + 1}] {journal.voices[entry.voice]} {stage_direction(journal, id)}"
