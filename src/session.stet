@@ -1,9 +1,11 @@
 // Applies the writer's moves to the journal. The writer never names a voice: a move belongs to the
 // voice whose turn it is.
-import ./agenda { Turn }
+import ./agenda { attends_to, Turn }
+import ./due { is_due, is_next }
 import ./journal { Act, Entry, EntryId, Journal, Response }
 import ./moves { Move }
 import ./objections { nobody_has_answered }
+import ./pairings { Pairing }
 import ./proposals { is_latest_wording }
 
 pub table Problem  | message: Str {
@@ -17,17 +19,39 @@ pub type Session { pub readonly journal: Journal, quiet_voices: Size = 0 }
 pub fn Session.new(take journal: Journal) -> Session { Session { journal } }
 
 // Returns none once the decision has been heard.
-pub fn Session.turn(self) -> Turn? { agenda.next_turn(@journal, @quiet_voices) }
+pub fn Session.turn(self) -> Turn? {
+  // While an objection is unanswered, the session goes on, and attends to the oldest such one.
+  claim if objections.oldest_unanswered(@journal) is some(waiting) {
+    result is some(turn)
+      and attends_to(@journal, turn, waiting)
+      and if turn is :reconsider(_) {
+        every pairing: Pairing { not (pairing.line == waiting and is_due(@journal, pairing)) }
+      }
+  }
+
+  // No pairing is skipped, whether for another, for the floor or for the end.
+  claim if result is some(:reply(chosen)) { is_next(@journal, chosen) }
+  claim if result is none | some(:floor(_)) {
+    every pairing: Pairing { not is_due(@journal, pairing) }
+  }
+
+  agenda.next_turn(@journal, @quiet_voices)
+}
 
 // Returns the entry that was recorded. Passing on the open floor records none.
 pub fn Session.play(edit self, move: Move) -> EntryId? {
   // A move is refused only if it doesn't suit the turn.
   claim (old self).turn() is some(turn) and succeeds == suits(old @journal, turn, move)
 
-  // A move adds at most one entry, and a refused move changes nothing.
+  // A refused move changes nothing, and no move changes the decision or the voices.
   claim if fails { identical(self, old self) }
+  claim @journal.question == old @journal.question and @journal.voices == old @journal.voices
+
+  // Every move adds one entry, apart from a pass on the open floor.
   claim if succeeds and result is none {
-    identical(@journal, old @journal) and move is :respond(:pass)
+    identical(@journal, old @journal)
+      and move is :respond(:pass)
+      and (old self).turn() is some(:floor(_))
   }
 
   claim if succeeds and result is some(id) {
@@ -91,7 +115,8 @@ spec fn is_asked(journal: Journal, turn: Turn, voice: Int) -> Bool {
   }
 }
 
-// The moves that README.md offers on each turn.
+// The moves that README.md offers on each turn. That an opening is always a `say` is left to
+// terminal.stet.
 spec fn suits(journal: Journal, turn: Turn, move: Move) -> Bool {
   match move {
     :say(_) | :propose(_) => true

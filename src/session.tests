@@ -1,4 +1,3 @@
-import ./pairings { Pairing }
 import ./samples { agrees, cautious, journal_of, objects, proposes, restless, says, tender }
 
 // Restless is about to be asked about Cautious's opening.
