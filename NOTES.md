@@ -8,6 +8,19 @@
   everyone else, since anything less would put words in its mouth.
 - **Is a condition an acceptance or an objection?** We treat it as an objection. It has to be
   answered, and the journal never decides that it has been met: its voice has to agree.
+- **Should `agree` with words count as a yes?** It does, unless the words open like a condition (see
+  below). So `agree once we've saved` and `agree to disagree` make a proposal agreed, with those
+  words quoted under it, and settle an objection. No list can catch every such phrase. The
+  alternatives are to have `agree` take no words, or to ask the voice to confirm each time.
+- **May a voice pass on its opening?** We say no, and take `pass` there as its words, since "Pass."
+  can be a real answer to a decision. The alternative is to refuse a line that's only a move.
+- **Should Ctrl-C print the script?** It doesn't: it stops the program at once. A FILE has every
+  entry by then, but a session with none is lost. The alternative is to treat it like `/end`.
+- **Should an unfinished setup be kept?** It isn't. Leaving before the empty line after the names
+  saves and prints nothing. The alternative is to save the decision and the names so far.
+- **How long may a journal get?** We set no limit, but a turn's time grows with the square of its
+  length: about 0.01 s at 2,000 entries, 0.1 s at 8,000 and 2 s at 32,000. The alternative is to
+  keep running tallies beside the entries.
 
 ## Rules that must always hold
 1. The journal never puts words in my voices' mouths. Whatever it shows as a voice's words, I typed

@@ -51,9 +51,9 @@ The proofs are about calls that return. That none crashes is only tested.
 
 - **No words are put in a voice's mouth.** A move is recorded for the voice whose turn it is, with
   that move's words and no others. A reply is the one that was given, to the line that was asked
-  about. A quoted line begins with its own voice's name, and ends with its words. Reading a typed
-  line as a move, including refusing `agree if …`, and the rest of a heading, such as "agrees with",
-  are only tested.
+  about. A quoted line begins with its own voice's name, and ends with its words, or with its
+  heading if it has none. Reading a typed line as a move, including refusing `agree if …`, and the
+  rest of a heading, such as "agrees with", are only tested.
 - **A proposal is agreed exactly when every voice has accepted its current wording,** and hasn't
   objected or set a condition since. An edit reopens it. The news after an `agree` to a proposal
   calls it agreed exactly then, and no other entry brings that news. The line for a voice under an
@@ -80,8 +80,9 @@ The proofs are about calls that return. That none crashes is only tested.
 - Each turn, what the prompts and the news say about the voices, and the script, in generated
   sessions that are compared with a separate model of the rules.
 - That a session can always be brought to its end, even from a file that was edited by hand.
-- The terminal: the setup, the commands, that a line too long for the terminal is refused, and that
-  an entry is saved before anything more is said.
+- The terminal: the setup, the commands, that it puts each turn to the right voice and goes on until
+  there are none, that an opening is never read as a move, that a line too long for the terminal is
+  refused, and that an entry is saved before anything more is said.
 - Saving: a journal reads back as it was, and a kill, a power cut or a failing disk leaves the old
   journal or the new one. Two sessions don't write over each other, and one that can't save prints
   its script.
