@@ -1,26 +1,10 @@
 # Notes
 
 ## Open questions about the spec
-- **What does "passed over" rule out?** We take the strict reading: while an objection has no
-  answer, the journal asks about nothing else. Only the objector can let it go, by withdrawing it.
-  The writer may still end the session, and the script then names the objection as unanswered.
-- **Does putting a proposal forward count as accepting it?** We say no. Its author is asked like
-  everyone else, since anything less would put words in its mouth.
-- **Is a condition an acceptance or an objection?** We treat it as an objection. It has to be
-  answered, and the journal never decides that it has been met: its voice has to agree.
-- **Should `agree` with words count as a yes?** It does, unless the words open like a condition (see
-  below). So `agree once we've saved` and `agree to disagree` make a proposal agreed, with those
-  words quoted under it, and settle an objection. No list can catch every such phrase. The
-  alternatives are to have `agree` take no words, or to ask the voice to confirm each time.
-- **May a voice pass on its opening?** We say no, and take `pass` there as its words, since "Pass."
-  can be a real answer to a decision. The alternative is to refuse a line that's only a move.
-- **Should Ctrl-C print the script?** It doesn't: it stops the program at once. A FILE has every
-  entry by then, but a session with none is lost. The alternative is to treat it like `/end`.
-- **Should an unfinished setup be kept?** It isn't. Leaving before the empty line after the names
-  saves and prints nothing. The alternative is to save the decision and the names so far.
-- **How long may a journal get?** We set no limit, but a turn's time grows with the square of its
-  length: about 0.01 s at 2,000 entries, 0.1 s at 8,000 and 2 s at 32,000. The alternative is to
-  keep running tallies beside the entries.
+- **Does a voice still hear an objection to a proposal that's set aside?** We say yes. If only a
+  third voice had answered it, it still goes once to the voice that it was aimed at, with the
+  wording above it, since that asks about the objection and not about the proposal. The alternative
+  is to hold it back until the proposal returns.
 
 ## Rules that must always hold
 1. The journal never puts words in my voices' mouths. Whatever it shows as a voice's words, I typed
@@ -31,26 +15,35 @@
 4. The journal brings together the voices that have been avoiding each other.
 5. The script has the whole conversation, and hides no disagreement that remains.
 6. Nothing that I wrote is changed or lost afterward.
+7. A decision stands only on a proposal's current wording, which every voice was asked about before
+   I decided, and which none has objected to since.
+8. My decision is never shown as a voice's words or as its yes, and hides no objection.
+9. Neither `/decide` nor `/drop` gets past a voice that's waiting for an answer, and nothing that I
+   set aside is lost.
 
 ## Other rules
 - There are at least two voices, and they're fixed once the openings begin. Names that differ only
   in case are the same name. A voice can't pass on its opening: whatever it types there, even
   `pass`, is its opening line.
+- Leaving before the empty line after the names saves and prints nothing.
 - The journal asks in this order: an unanswered objection, oldest first; a missing opening; an
-  objection that the voice it was aimed at hasn't heard; whether an answered objection still stands;
-  the proposals, in order; statements that a voice hasn't heard; and last the open floor.
+  objection that the voice it was aimed at hasn't heard; whether an objection still stands, after an
+  answer or a decision, newest first; the proposals that aren't set aside, in order; statements that
+  a voice hasn't heard; and last the open floor.
 - A pairing is more avoided the fewer times the listener has replied to the speaker. A pass isn't a
   reply. In a tie an objection goes to the voice that it was aimed at, and otherwise the older line
   and the voice that was named first win.
+- A condition counts as an objection. The journal never decides that it has been met: its voice has
+  to agree.
 - Any other voice's agreement, objection or condition answers an objection. A pass, a statement, a
   proposal or an edit doesn't. If everyone passes, the objector withdraws it, or stands by it and
   has it go around again.
 - An objection remains a disagreement until it's withdrawn, the line that it's about is withdrawn,
   or the voice that it was aimed at agrees with it. One to a proposal remains until its voice
   withdraws it or replies to the proposal again, or it has been answered and the proposal edited.
-- A wording's author is asked about it last. A voice whose objection to it was answered or withdrawn
-  is asked again. A voice that passes keeps its position, and isn't asked again until there's an
-  edit or it types `revisit`.
+- Putting a wording forward isn't accepting it, and its author is asked about it last. A voice whose
+  objection to it was answered or withdrawn is asked again. A voice that passes keeps its position,
+  and isn't asked again until there's an edit or it types `revisit`.
 - Any voice may edit any proposal. Going back to an earlier wording is an edit like any other, and
   an edit that changes nothing is refused.
 - `agree` followed by "if", "only if", "but only", "unless", "provided" or "as long as" is refused,
@@ -58,6 +51,26 @@
   is refused too. A condition that's worded any other way is recorded as the `agree` that was typed.
 - Wherever the journal says that a voice can live with a proposal, it quotes any words that came
   with that voice's latest `agree`.
+- `/decide N` and `/drop N` each add a numbered line that's the writer's, and that nobody replies
+  to. The next turn is chosen afresh, and the floor's round restarts after the last voice that
+  wrote. The floor's prompt offers both while some proposal is neither decided nor set aside.
+- The writer may decide on several proposals, agreed or not, and no voice's position changes. A
+  decision lapses when its proposal is reworded or set aside, or gets a new objection or condition.
+  The journal says so, and only another `/decide` restores it.
+- Each remaining objection, other than one to a proposal, goes back to its voice, unless that voice
+  has stood by it since the latest decision that stands. If it's asked only because of that
+  decision, the decided wording is replayed too, with its own question.
+- No voice is asked about a proposal that's set aside. It keeps its number and every voice's
+  position, and any voice brings it back by `reword` or `revisit`.
+- A refused `/decide` or `/drop` records nothing, and gives the first of these that applies:
+  1. The number is missing or isn't 1 or more, words follow it, or there's no such proposal.
+  2. The proposal is set aside or, for `/decide`, its decision already stands.
+  3. An objection or a condition is unanswered. The voice of the oldest is named.
+  4. For `/decide`, a voice is still to be asked about the current wording, for the first time or
+     again. The first such is named, in the order that the voices were named.
+- In the script and `/status`, DECIDED comes first and SET ASIDE last, each in proposal order and
+  left out when empty. A decided proposal also stays under AGREED or REMAINING DISAGREEMENTS. One
+  that's set aside leaves both, but objections to other lines stay, even those that grew out of it.
 - Words lose the space around them and nothing else. A line that isn't UTF-8, or has a control
   character other than a tab, is refused. A line that begins with `/` is always a command.
 - A Linux terminal cuts a longer line to 4,095 bytes, so a line that arrives from a terminal at that
@@ -66,3 +79,7 @@
 - If a save fails, or something else has changed the file, the session prints its script, so that no
   words are lost, and exits with 1. A file that isn't a sound journal, even an empty one, is left
   alone, and the exit code is 1.
+- A file isn't sound if it has a decision or a setting aside in a voice's name or on an old wording,
+  or a decision on a wording that some voice hadn't been asked about.
+- A journal's length has no limit, but a turn's time grows with its square: about 0.01 s at 2,000
+  entries, 0.1 s at 8,000 and 2 s at 32,000.
