@@ -46,6 +46,13 @@ The session ends when everything has been heard and each voice in a row has noth
     /end
     END
 
+Two things to watch for:
+- **`agree` with words is a yes, whatever the words say.** Only a few openings, such as `agree if …`,
+  are refused. So `agree once we've saved` and `agree to disagree` can make a proposal agreed, or
+  settle an objection. If it's a condition, begin with `condition`.
+- **Ctrl-C prints no script.** A FILE has every entry by then, but a session with none is lost. Leave
+  by `/end`.
+
 ## What's proved
 The proofs are about calls that return. That none crashes is only tested.
 
