@@ -15,7 +15,7 @@ pub fn Turn.voice(self, journal: Journal) -> VoiceId {
   match self {
     :opening(voice) | :floor(voice) => voice
     :reply(pairing) => pairing.listener
-    :reconsider(objection) => journal.entries[objection].voice
+    :reconsider(objection) => journal.voice_of(objection)
   }
 }
 
@@ -171,7 +171,7 @@ fn wording_to_weigh(journal: Journal) -> Turn? {
       pairings.for_line(journal, wording).filter(pairing => is_due_to_weigh(journal, pairing))
     if reply_turn(journal, others) is some(turn) { return turn }
 
-    author = Pairing { listener: journal.entries[wording].voice, line: wording }
+    author = Pairing { listener: journal.voice_of(wording), line: wording }
     if is_due_to_weigh(journal, author) { return :reply(author) }
   }
 
@@ -211,8 +211,9 @@ fn unheard_statement(journal: Journal) -> Turn? {
 // The floor goes around from the voice after the last one to write.
 fn open_floor(journal: Journal, quiet_voices: Size) -> Turn? {
   if quiet_voices >= journal.voices.size { return none }
-  last = journal.entries.last() else panic("the openings come before the floor")
-  :floor((last.voice + 1 + quiet_voices) % journal.voices.size)
+  last = journal.entries.find_last_where(entry => entry.voice is not none)
+    else panic("the openings come before the floor")
+  :floor((journal.voice_of(last) + 1 + quiet_voices) % journal.voices.size)
 }
 
 fn reply_turn(journal: Journal, candidates: [Pairing]) -> Turn? {
@@ -226,11 +227,11 @@ fn last_response(journal: Journal, pairing: Pairing) -> EntryId? {
 }
 
 fn last_stand(journal: Journal, objection: EntryId) -> EntryId? {
-  journal.last_response(journal.entries[objection].voice, objection, response => response is :stand)
+  journal.last_response(journal.voice_of(objection), objection, response => response is :stand)
 }
 
 // The voice whose line was objected to.
 fn target_of(journal: Journal, objection: EntryId) -> VoiceId {
   :response(to, _) = journal.entries[objection].act else panic("an objection is a response")
-  journal.entries[to].voice
+  journal.voice_of(to)
 }

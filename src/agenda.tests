@@ -1,6 +1,6 @@
 import ./journal { Entry, Response }
 import ./samples {
-  agrees, cautious, journal_of, objects, proposes, responds, restless, says, tender,
+  agrees, cautious, decides, journal_of, objects, proposes, responds, restless, says, tender,
 }
 
 // The openings are entries 0 to 2.
@@ -73,4 +73,23 @@ test "a proposal goes to the others, back to an objector, and last to its author
   journal.record(responds(tender, 3, :revisit))
   play(edit journal, asks(tender, 3), proposes(tender, 1, "Go in June."))
   expect next_turn(journal) == asks(cautious, 10)
+}
+
+// Every voice has heard the openings, and has agreed with Restless's proposal, which is entry 9.
+fn all_heard() -> Journal {
+  var journal = opened()
+  for (listener, line) in [(1, 0), (2, 0), (0, 1), (2, 1), (0, 2), (1, 2)] {
+    journal.record(agrees(listener, line))
+  }
+
+  journal.record(proposes(restless, 1, "Go in May."))
+  for voice in [cautious, tender, restless] { journal.record(agrees(voice, 9)) }
+  journal
+}
+
+test "after a ruling, the floor goes around from the last voice that wrote" {
+  var journal = all_heard()
+  journal.record(decides(9))
+  expect next_turn(journal, 0) == :floor(tender)
+  expect next_turn(journal, 1) == :floor(cautious)
 }

@@ -8,12 +8,17 @@ pub type VoiceId = Size  // A position in Journal.voices.
 pub type EntryId = Size  // A position in Journal.entries.
 pub type ProposalNumber = Int where it >= 1
 
-pub data Entry { voice: VoiceId, act: Act }
+// A ruling is the writer's own, so it has no voice. Every other entry has one.
+pub data Entry { voice: VoiceId?, act: Act }
 
 pub type Act =
   | statement(Words)
   | wording(proposal: ProposalNumber, words: Words)  // A new proposal, or an edit of one.
   | response(to: EntryId, response: Response)
+  | ruling(on: EntryId, ruling: Ruling)  // On a proposal's current wording.
+
+// The writer decides on a proposal, or sets it aside.
+pub type Ruling = decide | drop
 
 pub type Response =
   | agree(Words?)
@@ -49,6 +54,7 @@ pub fn Entry.words(self) -> Str? {
   match @act {
     :statement(words) | :wording(_, words) => words
     :response(_, response) => response.words()
+    :ruling(_, _) => none
   }
 }
 
@@ -58,7 +64,11 @@ pub type Journal {
   pub readonly entries: List<Entry> = [],
 }
   claim @voices.size >= 2
-  claim every entry in @entries { entry.voice < @voices.size }
+  claim every entry in @entries {
+    (entry.voice is none) == (entry.act is :ruling(_, _))
+      and if entry.voice is some(voice) { voice < @voices.size }
+  }
+
   claim every id, entry in @entries {
     if entry.act is :response(to, _) { to < id }
   }
@@ -102,13 +112,32 @@ pub fn Journal.record(edit self, take entry: Entry) {
 }
 
 fn Journal.fits(self, entry: Entry) -> Bool {
-  if entry.voice >= @voices.size { return false }
+  voice = entry.voice else return entry.act is :ruling(on, ruling) and @may_rule(on, ruling)
+  if voice >= @voices.size { return false }
   match entry.act {
     :statement(_) => true
     :wording(proposal, _) => proposal - 1 <= @proposal_count()
-    :response(to, response) =>
-      @entries.get(to) is some(line) and may_respond(entry.voice, response, line)
+    :response(to, response) => @entries.get(to) is some(line) and may_respond(voice, response, line)
+    :ruling(_, _) => false
   }
+}
+
+// A session refuses more than this. It's here so that not even a file that was edited by hand can
+// hold a decision on words that a voice never heard.
+fn Journal.may_rule(self, on: EntryId, ruling: Ruling) -> Bool {
+  :wording(proposal, _) = (@entries.get(on) else return false).act else return false
+  if @entries[on + 1..].any(later => later.act is :wording(edited, _) and edited == proposal) {
+    return false
+  }
+
+  if ruling is :drop { return true }
+  for voice in 0..@voices.size {
+    if @last_response(voice, on, response => response.is_reply() or response is :pass) is none {
+      return false
+    }
+  }
+
+  true
 }
 
 fn may_respond(voice: VoiceId, response: Response, line: Entry) -> Bool {
@@ -120,6 +149,15 @@ fn may_respond(voice: VoiceId, response: Response, line: Entry) -> Bool {
     :stand | :withdraw => line.is_objection() and line.voice == voice
     :revisit => is_wording
   }
+}
+
+pub fn Journal.voice_of(self, line: EntryId) -> VoiceId {
+  @entries[line].voice else panic("nobody is asked about a ruling")
+}
+
+pub fn Journal.proposal_of(self, wording: EntryId) -> ProposalNumber {
+  :wording(proposal, _) = @entries[wording].act else panic("only a wording has a proposal")
+  proposal
 }
 
 // Proposals are numbered from 1, with no gaps.

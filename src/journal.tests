@@ -1,4 +1,6 @@
-import ./samples { agrees, cautious, journal_of, objects, proposes, responds, restless, says }
+import ./samples {
+  agrees, cautious, decides, drops, journal_of, objects, proposes, responds, restless, says, tender,
+}
 
 test "a journal needs two voices with different names" {
   expect Journal("Go?", ["Cautious"]) fails :too_few_voices
@@ -26,4 +28,31 @@ test "an entry that doesn't fit is refused" {
   )
   expect journal.record(misfit) fails :entry_misfits
   expect journal.entries.size == 3
+}
+
+test "a ruling is no voice's, is on a current wording, and takes no reply" {
+  var journal = journal_of([
+    says(cautious, "Stay."),
+    proposes(restless, 1, "Go."),
+    proposes(restless, 1, "Go in May."),
+    drops(2),
+  ])
+  misfit = each(
+    Entry { voice: cautious, act: :ruling(2, :drop) },
+    Entry { voice: none, act: :statement("I'm nobody.") },
+    Entry { voice: none, act: :response(2, :agree(none)) },
+    drops(each(0, 1, 3, 4)),
+    responds(tender, 3, each(:agree(none), :object("No."), :pass, :stand, :withdraw, :revisit)),
+  )
+  expect journal.record(misfit) fails :entry_misfits
+}
+
+test "a decision doesn't fit until every voice has been asked about the wording" {
+  var journal = journal_of([proposes(restless, 1, "Go."), agrees(restless, 0), objects(tender, 0)])
+  journal.record(responds(cautious, 0, :revisit))
+  expect journal.record(decides(0)) fails :entry_misfits
+
+  journal.record(responds(cautious, 0, :pass))
+  journal.record(decides(0))
+  expect journal.entries.last() == decides(0)
 }

@@ -26,7 +26,8 @@ pub spec fn still_divides(journal: Journal, id: Int) -> Bool {
     and line.act is not :wording(_, _)
     and not was_withdrawn(journal, id)
     and not was_withdrawn(journal, to)
-    and not has_accepted(journal, line.voice, id)
+    and line.voice is some(target)
+    and not has_accepted(journal, target, id)
 }
 
 pub fn is_unanswered(journal: Journal, id: EntryId) -> Bool {
@@ -73,5 +74,5 @@ pub fn is_dispute(journal: Journal, id: EntryId) -> Bool {
     return false
   }
 
-  not journal.agrees_with(line.voice, id)
+  not journal.agrees_with(journal.voice_of(to), id)
 }

@@ -48,7 +48,7 @@ fn is_shown_with_proposal(journal: Journal, objection: EntryId, line: EntryId) -
 
   journal.entries[line].act is :wording(proposal, _)
     and proposals.current_wording(journal, proposal) == line
-    and proposals.position(journal, journal.entries[objection].voice, line) == :objects(objection)
+    and proposals.position(journal, journal.voice_of(objection), line) == :objects(objection)
 }
 
 // An objection can't be hidden by listing its proposal as agreed.
@@ -58,7 +58,8 @@ pub proof fn an_objection_keeps_its_proposal_open(journal: Journal, id: EntryId)
 
   entry = journal.entries[id]
   :response(wording, _) = entry.act else return
-  prove not proposals.has_accepted(journal, entry.voice, wording)
+  voice = entry.voice else return
+  prove not proposals.has_accepted(journal, voice, wording)
 }
 
 spec fn remains_by_itself(journal: Journal, id: Int) -> Bool {
@@ -80,5 +81,6 @@ spec fn stands_against_proposal(journal: Journal, id: Int) -> Bool {
     and journal.entries.get(to) is some(line)
     and line.act is :wording(proposal, _)
     and is_latest_wording(journal, proposal, to)
-    and still_objects(journal, entry.voice, to, id)
+    and entry.voice is some(voice)
+    and still_objects(journal, voice, to, id)
 }

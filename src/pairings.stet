@@ -29,7 +29,7 @@ pub fn reply_count(journal: Journal, listener: VoiceId, speaker: VoiceId) -> Int
 pub fn familiarity(journal: Journal, pairing: Pairing) -> Int {
   claim result == times_replied(journal, pairing)
 
-  reply_count(journal, pairing.listener, journal.entries[pairing.line].voice)
+  reply_count(journal, pairing.listener, journal.voice_of(pairing.line))
 }
 
 // A tie goes to the first candidate.

@@ -40,6 +40,7 @@ pub fn for_turn(journal: Journal, turn: Turn) -> Text {
       :statement(_) => hear_statement(journal, pairing)
       :wording(proposal, _) => weigh_wording(journal, pairing, proposal)
       :response(to, _) => hear_objection(journal, pairing, to)
+      :ruling(_, _) => panic("nobody is asked about a ruling")
     }
     :reconsider(objection) => {
       news = if objections.is_unanswered(journal, objection) {
@@ -56,7 +57,7 @@ pub fn for_turn(journal: Journal, turn: Turn) -> Text {
 
 fn hear_statement(journal: Journal, pairing: Pairing) -> Text {
   name = journal.voices[pairing.listener]
-  speaker = journal.voices[journal.entries[pairing.line].voice]
+  speaker = journal.voices[journal.voice_of(pairing.line)]
   reason = if pairings.familiarity(journal, pairing) == 0 {
     "you haven't replied to {speaker} yet. What"
   } else {
@@ -68,7 +69,7 @@ fn hear_statement(journal: Journal, pairing: Pairing) -> Text {
 
 fn hear_objection(journal: Journal, pairing: Pairing, objected_to: EntryId) -> Text {
   name = journal.voices[pairing.listener]
-  objector = journal.voices[journal.entries[pairing.line].voice]
+  objector = journal.voices[journal.voice_of(pairing.line)]
   reason = if objections.is_unanswered(journal, pairing.line) {
     "{objector} is waiting for an answer"
   } else {
@@ -142,7 +143,7 @@ pub fn news(journal: Journal) -> Text? {
   }
 
   match (try journal.entries.last()).act {
-    :statement(_) => none
+    :statement(_) | :ruling(_, _) => none
     :wording(proposal, _) =>
       "Nobody has accepted this wording of proposal {proposal} yet. Every voice will be asked."
     :response(to, response) => {
@@ -155,6 +156,6 @@ pub fn news(journal: Journal) -> Text? {
 
 pub fn warning_before_end(journal: Journal) -> Text? {
   objection = try objections.oldest_unanswered(journal)
-  objector = journal.voices[journal.entries[objection].voice]
+  objector = journal.voices[journal.voice_of(objection)]
   "{objector} is still waiting for an answer. Type /end again to end all the same."
 }

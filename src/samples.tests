@@ -27,3 +27,7 @@ pub fn agrees(voice: VoiceId, to: EntryId) -> Entry { responds(voice, to, :agree
 pub fn objects(voice: VoiceId, to: EntryId, take words: Words = "No.") -> Entry {
   responds(voice, to, :object(words))
 }
+
+pub fn decides(wording: EntryId) -> Entry { Entry { voice: none, act: :ruling(wording, :decide) } }
+
+pub fn drops(wording: EntryId) -> Entry { Entry { voice: none, act: :ruling(wording, :drop) } }

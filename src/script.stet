@@ -32,7 +32,9 @@ pub fn text(journal: Journal) -> Text {
 
 // The only place where words are shown as a voice's. Prompts replay lines through it too.
 pub fn speech(journal: Journal, id: EntryId) -> Text {
-  claim result.starts_with("[{id + 1}] {journal.voices[journal.entries[id].voice]} ")
+  claim if journal.entries[id].voice is some(voice) {
+    result.starts_with("[{id + 1}] {journal.voices[voice]} ")
+  }
 
   // It ends with the entry's words. An entry that has none ends with its heading.
   claim match journal.entries[id].act {
@@ -40,10 +42,17 @@ pub fn speech(journal: Journal, id: EntryId) -> Text {
     :response(_, :agree(some(words)) | :object(words) | :condition(words)) =>
       result.ends_with(":\n  | {words}\n")
     :response(to, _) => result.ends_with(" [{to + 1}].\n")
+
+    // The writer's own line names no voice, and quotes no words.
+    :ruling(on, :decide) =>
+      result == "[{id + 1}] (You decide on proposal {journal.proposal_of(on)} [{on + 1}].)\n"
+    :ruling(on, :drop) =>
+      result == "[{id + 1}] (You set aside proposal {journal.proposal_of(on)} [{on + 1}].)\n"
   }
 
   entry = journal.entries[id]
-  heading = "[{id + 1}] {journal.voices[entry.voice]} {stage_direction(journal, id)}"
+  voice = entry.voice else return "[{id + 1}] (You {stage_direction(journal, id)}.)\n"
+  heading = "[{id + 1}] {journal.voices[voice]} {stage_direction(journal, id)}"
   if entry.words() is some(words) { "{heading}:\n  | {words}\n" } else { "{heading}.\n" }
 }
 
@@ -57,15 +66,16 @@ fn stage_direction(journal: Journal, id: EntryId) -> Text {
       "{if is_edit { "rewords" } else { "puts forward" }} proposal {proposal}"
     }
     :response(to, response) => {
-      line = journal.entries[to]
-      subject: Text = match (response, line.act) {
+      subject: Text = match (response, journal.entries[to].act) {
         (:stand | :withdraw, _) => "its objection"
         (_, :wording(proposal, _)) => "proposal {proposal}"
-        else => journal.voices[line.voice]
+        else => journal.voices[journal.voice_of(to)]
       }
 
       "{verb(response)} {subject} [{to + 1}]"
     }
+    :ruling(on, :decide) => "decide on proposal {journal.proposal_of(on)} [{on + 1}]"
+    :ruling(on, :drop) => "set aside proposal {journal.proposal_of(on)} [{on + 1}]"
   }
 }
 

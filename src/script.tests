@@ -1,5 +1,5 @@
 import ./samples {
-  agrees, cautious, journal_of, objects, proposes, responds, restless, says, tender,
+  agrees, cautious, decides, drops, journal_of, objects, proposes, responds, restless, says, tender,
 }
 
 test "the script shows every entry, what's agreed and what isn't" {
@@ -122,4 +122,12 @@ test "a script that ends before an objector has stood or withdrawn says that it'
 
 test "a journal with nothing in it says so" {
   expect standing(journal_of([])) == "AGREED\n\nNothing.\n\nREMAINING DISAGREEMENTS\n\nNothing.\n"
+}
+
+test "the writer's lines are numbered with the rest, in no voice's name" {
+  var journal = journal_of([proposes(restless, 1, "Go."), proposes(tender, 2, "Wait.")])
+  for voice in 0..3 { journal.record(agrees(voice, 1)) }
+  for entry in [decides(1), drops(0)] { journal.record(entry) }
+  expect text(journal)
+    .contains("\n\n[6] (You decide on proposal 2 [2].)\n\n[7] (You set aside proposal 1 [1].)\n\n")
 }

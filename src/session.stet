@@ -88,7 +88,7 @@ pub fn Session.play(edit self, move: Move) -> EntryId? {
 // The entry is in the name of the voice that was asked, and has the move's words and no others. If
 // it's a reply, it's the one that the voice gave, to the line that it was asked about.
 spec fn is_faithful(journal: Journal, turn: Turn, move: Move, entry: Entry) -> Bool {
-  is_asked(journal, turn, entry.voice) and match entry.act {
+  entry.voice is some(voice) and is_asked(journal, turn, voice) and match entry.act {
     :statement(words) => move is :say(typed) and words == typed
     :wording(proposal, words) => match move {
       :propose(typed) => words == typed and every earlier in journal.entries {
@@ -104,6 +104,7 @@ spec fn is_faithful(journal: Journal, turn: Turn, move: Move, entry: Entry) -> B
       :reconsider(objection) => to == objection
       :opening(_) | :floor(_) => false
     }
+    :ruling(_, _) => false
   }
 }
 
