@@ -4,6 +4,7 @@ import ./journal { EntryId, Journal, VoiceId }
 import ./objections { nobody_has_answered }
 import ./pairings { Pairing }
 import ./proposals
+import ./rulings
 
 pub type Turn =
   | opening(VoiceId)     // The voice says where it stands.
@@ -167,6 +168,7 @@ fn wording_to_weigh(journal: Journal) -> Turn? {
       }
     }
 
+    if rulings.is_set_aside(journal, wording) { continue }
     others =
       pairings.for_line(journal, wording).filter(pairing => is_due_to_weigh(journal, pairing))
     if reply_turn(journal, others) is some(turn) { return turn }

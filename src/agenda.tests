@@ -1,6 +1,6 @@
 import ./journal { Entry, Response }
 import ./samples {
-  agrees, cautious, decides, journal_of, objects, proposes, responds, restless, says, tender,
+  agrees, cautious, decides, drops, journal_of, objects, proposes, responds, restless, says, tender,
 }
 
 // The openings are entries 0 to 2.
@@ -92,4 +92,30 @@ test "after a ruling, the floor goes around from the last voice that wrote" {
   journal.record(decides(9))
   expect next_turn(journal, 0) == :floor(tender)
   expect next_turn(journal, 1) == :floor(cautious)
+}
+
+test "nobody is asked about a proposal that's set aside, until a voice brings it back" {
+  var journal = opened()
+  for entry in [proposes(restless, 1, "Go."), agrees(cautious, 3), drops(3)] {
+    journal.record(entry)
+  }
+
+  expect next_turn(journal) == asks(restless, 0)
+
+  (entry, turn) = each(
+    (responds(restless, 3, :revisit), asks(tender, 3)),
+    (proposes(tender, 1, "Go in May."), asks(cautious, 6)),
+  )
+  journal.record(entry)
+  expect next_turn(journal) == turn
+}
+
+test "an objection still reaches the voice that it was aimed at once its proposal is set aside" {
+  var journal = opened()
+  for entry in [proposes(restless, 1, "Go."), objects(cautious, 3), agrees(tender, 4), drops(3)] {
+    journal.record(entry)
+  }
+
+  play(edit journal, asks(restless, 4), responds(restless, 4, :pass))
+  expect next_turn(journal) == asks(restless, 0)
 }

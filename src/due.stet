@@ -5,14 +5,16 @@ import ./journal { Journal }
 import ./objections { nobody_has_answered, was_withdrawn }
 import ./pairings { Pairing, times_replied }
 import ./proposals { is_latest_wording }
+import ./rulings { lies_aside }
 
 pub spec fn is_due(journal: Journal, pairing: Pairing) -> Bool {
   Pairing { listener, line } = pairing
   entry = journal.entries.get(line) else return false
   listener < journal.voices.size and match entry.act {
     :statement(_) => listener != entry.voice and not has_responded(journal, listener, line)
-    :wording(proposal, _) =>
-      is_latest_wording(journal, proposal, line) and not has_settled(journal, listener, line)
+    :wording(proposal, _) => is_latest_wording(journal, proposal, line)
+      and not lies_aside(journal, line)
+      and not has_settled(journal, listener, line)
     :response(to, :object(_) | :condition(_)) => listener != entry.voice
       and if nobody_has_answered(journal, line) {
         not has_passed_this_round(journal, listener, line)

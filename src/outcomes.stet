@@ -2,27 +2,39 @@
 import ./journal { EntryId, Journal }
 import ./objections { nobody_has_answered, still_divides }
 import ./proposals { everyone_has_accepted, is_latest_wording, still_objects }
+import ./rulings { lies_aside }
 
-// The current wordings of the proposals that are agreed, or of those that aren't.
-pub fn wordings(journal: Journal, is_agreed: Bool) -> List<EntryId> {
-  claim every id: EntryId { result.has(id) == is_proposal(journal, id, is_agreed) }
+// Each proposal is in just one of these parts.
+pub type Part = agreed | open | set_aside
+
+// The current wordings of the part's proposals.
+pub fn wordings(journal: Journal, wanted: Part) -> List<EntryId> {
+  claim every id: EntryId { result.has(id) == is_proposal(journal, id, wanted) }
 
   var found = List<EntryId>()
   for done, (proposal, wording) in proposals.all(journal) {
     invariant every id: EntryId {
       found.has(id)
-        == (is_proposal(journal, id, is_agreed)
+        == (is_proposal(journal, id, wanted)
           and journal.entries[id].act is :wording(number, _)
           and number <= done)
     }
 
-    if proposals.is_agreed(journal, proposal) == is_agreed { found.push(wording) }
+    belongs_in: Part = if rulings.is_set_aside(journal, wording) {
+      :set_aside
+    } else if proposals.is_agreed(journal, proposal) {
+      :agreed
+    } else {
+      :open
+    }
+
+    if belongs_in == wanted { found.push(wording) }
   }
 
   found
 }
 
-// The objections that remain, apart from those that are shown with an open proposal.
+// The objections that remain, apart from those that are shown with their proposal.
 pub fn other_objections(journal: Journal) -> List<EntryId> {
   claim every id: EntryId { result.has(id) == remains_by_itself(journal, id) }
 
@@ -51,10 +63,11 @@ fn is_shown_with_proposal(journal: Journal, objection: EntryId, line: EntryId) -
     and proposals.position(journal, journal.voice_of(objection), line) == :objects(objection)
 }
 
-// An objection can't be hidden by listing its proposal as agreed.
+// An objection can't be hidden by listing its proposal as agreed. The other parts quote it.
 pub proof fn an_objection_keeps_its_proposal_open(journal: Journal, id: EntryId) {
   require stands_against_proposal(journal, id)
-  claim journal.entries[id].act is :response(to, _) and is_proposal(journal, to, is_agreed: false)
+  claim journal.entries[id].act is :response(to, _)
+    and is_proposal(journal, to, if lies_aside(journal, to) { :set_aside } else { :open })
 
   entry = journal.entries[id]
   :response(wording, _) = entry.act else return
@@ -67,12 +80,16 @@ spec fn remains_by_itself(journal: Journal, id: Int) -> Bool {
     and not stands_against_proposal(journal, id)
 }
 
-// The entry is the current wording of a proposal that's agreed, or of one that isn't.
-spec fn is_proposal(journal: Journal, id: Int, is_agreed: Bool) -> Bool {
+// The entry is the current wording of one of the part's proposals.
+spec fn is_proposal(journal: Journal, id: Int, wanted: Part) -> Bool {
   journal.entries.get(id) is some(entry)
     and entry.act is :wording(proposal, _)
     and is_latest_wording(journal, proposal, id)
-    and everyone_has_accepted(journal, proposal) == is_agreed
+    and match wanted {
+      :agreed => not lies_aside(journal, id) and everyone_has_accepted(journal, proposal)
+      :open => not lies_aside(journal, id) and not everyone_has_accepted(journal, proposal)
+      :set_aside => lies_aside(journal, id)
+    }
 }
 
 spec fn stands_against_proposal(journal: Journal, id: Int) -> Bool {

@@ -90,16 +90,20 @@ table verb(response: Response) -> Str {
 }
 
 pub fn standing(journal: Journal) -> Text {
-  agreed =
-    outcomes.wordings(journal, is_agreed: true).map(wording => agreed_proposal(journal, wording))
-  var remaining =
-    outcomes.wordings(journal, is_agreed: false).map(wording => open_proposal(journal, wording))
+  agreed = outcomes.wordings(journal, :agreed).map(wording => agreed_proposal(journal, wording))
+  var remaining = outcomes.wordings(journal, :open).map(wording => open_proposal(journal, wording))
   for id in outcomes.other_objections(journal) {
     :response(to, _) = journal.entries[id].act else panic("an objection is a response")
     remaining.push(speech(journal, to) + indented(open_objection(journal, id)))
   }
 
-  "{section("AGREED", agreed)}\n{section("REMAINING DISAGREEMENTS", remaining)}"
+  aside = outcomes.wordings(journal, :set_aside).map(wording => open_proposal(journal, wording))
+  var sections: List<Text> = [
+    section("AGREED", agreed),
+    section("REMAINING DISAGREEMENTS", remaining),
+  ]
+  if not aside.is_empty() { sections.push(section("SET ASIDE", aside)) }
+  sections.join("\n")
 }
 
 fn agreed_proposal(journal: Journal, wording: EntryId) -> Text {

@@ -131,3 +131,55 @@ test "the writer's lines are numbered with the rest, in no voice's name" {
   expect text(journal)
     .contains("\n\n[6] (You decide on proposal 2 [2].)\n\n[7] (You set aside proposal 1 [1].)\n\n")
 }
+
+test "proposals that are set aside move to the end, and objections that grew out of one stay" {
+  var journal = journal_of([
+    proposes(restless, 1, "Go."),
+    objects(cautious, 0, "Too soon."),
+    objects(restless, 1, "It's always too soon."),
+    agrees(tender, 2),
+    proposes(tender, 2, "Wait."),
+    agrees(cautious, 4),
+    responds(restless, 4, :agree("For a year.")),
+    agrees(tender, 4),
+  ])
+  for entry in [drops(4), drops(0)] { journal.record(entry) }
+  expect standing(journal) == """
+    AGREED
+
+    Nothing.
+
+    REMAINING DISAGREEMENTS
+
+    [2] Cautious objects to proposal 1 [1]:
+      | Too soon.
+      [3] Restless objects to Cautious [2]:
+        | It's always too soon.
+
+    SET ASIDE
+
+    [1] Restless puts forward proposal 1:
+      | Go.
+      [2] Cautious objects to proposal 1 [1]:
+        | Too soon.
+      Restless hasn't decided.
+      Tender hasn't decided.
+
+    [5] Tender puts forward proposal 2:
+      | Wait.
+      Cautious can live with it.
+      Restless can live with it.
+      [7] Restless agrees with proposal 2 [5]:
+        | For a year.
+      Tender can live with it.
+
+    """
+}
+
+test "a proposal that's revisited comes back with every voice's position" {
+  var journal = journal_of([proposes(restless, 1, "Go."), agrees(tender, 0), objects(cautious, 0)])
+  journal.record(agrees(tender, 2))
+  before = standing(journal)
+  for entry in [drops(0), responds(tender, 0, :revisit)] { journal.record(entry) }
+  expect standing(journal) == before
+}
