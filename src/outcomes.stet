@@ -34,6 +34,16 @@ pub fn wordings(journal: Journal, wanted: Part) -> List<EntryId> {
   found
 }
 
+// The wordings on which a decision stands. Each is also in one of the parts.
+pub fn decided(journal: Journal) -> List<EntryId> {
+  var found = List<EntryId>()
+  for (proposal, wording) in proposals.all(journal) {
+    if rulings.standing_decision(journal, proposal) is not none { found.push(wording) }
+  }
+
+  found
+}
+
 // The objections that remain, apart from those that are shown with their proposal.
 pub fn other_objections(journal: Journal) -> List<EntryId> {
   claim every id: EntryId { result.has(id) == remains_by_itself(journal, id) }

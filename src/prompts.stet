@@ -4,6 +4,7 @@ import ./journal { EntryId, Journal, VoiceId }
 import ./objections
 import ./pairings { Pairing }
 import ./proposals
+import ./rulings
 import ./script { indented, speech }
 
 pub const help: Str = """
@@ -139,11 +140,16 @@ pub fn news(journal: Journal) -> Text? {
   claim if journal.entries.last() is some(last)
       and last.act is not :response(_, _)
       and result is some(told) {
-    last.act is :wording(_, _) and told.starts_with("Nobody has accepted")
+    match last.act {
+      :wording(_, _) => told.starts_with("Nobody has accepted")
+      :ruling(on, :decide) => told == "You've decided on proposal {journal.proposal_of(on)}."
+      :ruling(on, :drop) => told.starts_with("Proposal {journal.proposal_of(on)} is set aside")
+      :statement(_) | :response(_, _) => false
+    }
   }
 
   match (try journal.entries.last()).act {
-    :statement(_) | :ruling(_, _) => none
+    :statement(_) => none
     :wording(proposal, _) =>
       "Nobody has accepted this wording of proposal {proposal} yet. Every voice will be asked."
     :response(to, response) => {
@@ -151,7 +157,14 @@ pub fn news(journal: Journal) -> Text? {
       if response is not :agree(_) or not proposals.is_agreed(journal, proposal) { return none }
       "Proposal {proposal} is agreed: every voice can live with it. Go on, or /end for the script."
     }
+    :ruling(on, :decide) => "You've decided on proposal {journal.proposal_of(on)}."
+    :ruling(on, :drop) => "Proposal {journal.proposal_of(on)} is set aside. To bring it back, a voice can reword or revisit it."
   }
+}
+
+// This follows any other news of the newest entry.
+pub fn news_of_lapse(journal: Journal) -> Text? {
+  "Your decision on proposal {try rulings.newly_lapsed(journal)} has lapsed."
 }
 
 pub fn warning_before_end(journal: Journal) -> Text? {

@@ -1,6 +1,6 @@
 import ./agenda
 import ./samples {
-  agrees, cautious, journal_of, objects, proposes, responds, restless, says, tender,
+  agrees, cautious, decides, drops, journal_of, objects, proposes, responds, restless, says, tender,
 }
 
 // Restless's proposal is shown as [4].
@@ -72,4 +72,16 @@ test "the author's yes isn't announced as agreement when another voice passed" {
   }
 
   expect news(journal) is none
+}
+
+test "each ruling is announced, and so is a decision that lapses" {
+  var journal = proposed()
+  for voice in 0..3 { journal.record(agrees(voice, 3)) }
+  journal.record(decides(3))
+  expect news(journal) == "You've decided on proposal 1." and news_of_lapse(journal) is none
+
+  journal.record(drops(3))
+  expect news(journal)
+    == "Proposal 1 is set aside. To bring it back, a voice can reword or revisit it."
+  expect news_of_lapse(journal) == "Your decision on proposal 1 has lapsed."
 }

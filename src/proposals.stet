@@ -101,6 +101,15 @@ pub fn position(journal: Journal, voice: VoiceId, wording: EntryId) -> Position 
   if objections.is_withdrawn(journal, reply) { :undecided } else { :objects(reply) }
 }
 
+pub fn without_yes(journal: Journal, wording: EntryId) -> List<VoiceId> {
+  var voices = List<VoiceId>()
+  for voice in 0..journal.voices.size {
+    if position(journal, voice, wording) is not :accepts(_) { voices.push(voice) }
+  }
+
+  voices
+}
+
 pub fn is_agreed(journal: Journal, proposal: Int) -> Bool {
   claim result == everyone_has_accepted(journal, proposal)
 

@@ -1,6 +1,6 @@
 // What has become of the writer's own lines. Like a reply, a ruling is on a wording and not on a
 // proposal, so an edit leaves it behind.
-import ./journal { EntryId, Journal }
+import ./journal { Entry, EntryId, Journal, ProposalNumber }
 
 // The writer set this wording aside, and it hasn't been taken up since. A session only takes it up
 // by a revisit, but in a file that was edited by hand a later ruling may too.
@@ -19,4 +19,37 @@ pub fn is_set_aside(journal: Journal, wording: EntryId) -> Bool {
     entry => entry.act is :ruling(to, _) | :response(to, :revisit) and to == wording
   ) else return false
   journal.entries[last].act is :ruling(_, :drop)
+}
+
+pub fn standing_decision(journal: Journal, proposal: ProposalNumber) -> EntryId? {
+  decision_before(journal, proposal, journal.entries.size)
+}
+
+// The proposal whose decision the newest entry has ended.
+pub fn newly_lapsed(journal: Journal) -> ProposalNumber? {
+  proposal = try proposal_at_stake(journal, try journal.entries.last())
+  if decision_before(journal, proposal, journal.entries.size - 1) is none { return none }
+  if standing_decision(journal, proposal) is none { proposal } else { none }
+}
+
+// The decision that stood when the journal had only this many entries.
+fn decision_before(journal: Journal, proposal: ProposalNumber, size: Size) -> EntryId? {
+  last = try journal.entries[..size].find_last_where(
+    entry => proposal_at_stake(journal, entry) == proposal
+  )
+  if journal.entries[last].act is :ruling(_, :decide) { last } else { none }
+}
+
+// The proposal on which this entry makes a decision, or would end one.
+fn proposal_at_stake(journal: Journal, entry: Entry) -> ProposalNumber? {
+  match entry.act {
+    :wording(proposal, _) => proposal
+    :response(to, :object(_) | :condition(_)) | :ruling(to, _) => if journal.entries[to].act
+        is :wording(proposal, _) {
+      proposal
+    } else {
+      none
+    }
+    :response(_, _) | :statement(_) => none
+  }
 }

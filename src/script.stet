@@ -90,6 +90,7 @@ table verb(response: Response) -> Str {
 }
 
 pub fn standing(journal: Journal) -> Text {
+  decided = outcomes.decided(journal).map(wording => decided_proposal(journal, wording))
   agreed = outcomes.wordings(journal, :agreed).map(wording => agreed_proposal(journal, wording))
   var remaining = outcomes.wordings(journal, :open).map(wording => open_proposal(journal, wording))
   for id in outcomes.other_objections(journal) {
@@ -98,12 +99,23 @@ pub fn standing(journal: Journal) -> Text {
   }
 
   aside = outcomes.wordings(journal, :set_aside).map(wording => open_proposal(journal, wording))
-  var sections: List<Text> = [
-    section("AGREED", agreed),
-    section("REMAINING DISAGREEMENTS", remaining),
-  ]
+  var sections = List<Text>()
+  if not decided.is_empty() { sections.push(section("DECIDED", decided)) }
+  sections.push(section("AGREED", agreed))
+  sections.push(section("REMAINING DISAGREEMENTS", remaining))
   if not aside.is_empty() { sections.push(section("SET ASIDE", aside)) }
   sections.join("\n")
+}
+
+fn decided_proposal(journal: Journal, wording: EntryId) -> Text {
+  names = proposals.without_yes(journal, wording).map(voice => journal.voices[voice])
+  verdict: Text = if names.is_empty() {
+    "It is agreed."
+  } else {
+    "It isn't agreed: there's no yes from {names.join(", ")}."
+  }
+
+  "{speech(journal, wording)}  {verdict}\n"
 }
 
 fn agreed_proposal(journal: Journal, wording: EntryId) -> Text {

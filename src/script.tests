@@ -183,3 +183,31 @@ test "a proposal that's revisited comes back with every voice's position" {
   for entry in [drops(0), responds(tender, 0, :revisit)] { journal.record(entry) }
   expect standing(journal) == before
 }
+
+test "a decision comes first, names each voice that hasn't said yes, and hides no objection" {
+  var journal = journal_of([
+    proposes(restless, 1, "Go."),
+    objects(cautious, 0, "Too soon."),
+    agrees(tender, 1),
+    responds(cautious, 0, :pass),
+    responds(tender, 0, :pass),
+    agrees(restless, 0),
+    proposes(tender, 2, "Tell Mum."),
+  ])
+  for voice in 0..3 { journal.record(agrees(voice, 6)) }
+  before = standing(journal)
+  for entry in [decides(6), decides(0)] { journal.record(entry) }
+  expect standing(journal) == """
+    DECIDED
+
+    [1] Restless puts forward proposal 1:
+      | Go.
+      It isn't agreed: there's no yes from Cautious, Tender.
+
+    [7] Tender puts forward proposal 2:
+      | Tell Mum.
+      It is agreed.
+
+    {before}
+    """
+}

@@ -97,7 +97,10 @@ pub fn converse<E>(
     if not take_turn(edit reader, edit session, turn) { return }
     if session.journal.entries.size > size_before {
       save(session.journal)
-      if prompts.news(session.journal) is some(news) { show("\n{news}") }
+      news = [prompts.news(session.journal), prompts.news_of_lapse(session.journal)].filter_map(
+        line => line
+      )
+      if not news.is_empty() { show("\n{news.join("\n")}") }
     }
   }
 
