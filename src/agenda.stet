@@ -143,15 +143,18 @@ fn objection_for_its_target(journal: Journal) -> Turn? {
   reply_turn(journal, candidates)
 }
 
-// An objector gets the last word on an answer. The newest goes first, so that an argument unwinds
-// from its end back to where it began.
+// An objector gets the last word on an answer, and on the writer's decision. The newest goes first,
+// so that an argument unwinds from its end back to where it began.
 fn dispute_to_reconsider(journal: Journal) -> Turn? {
   claim result is none | some(:reconsider(_))
 
+  decision = rulings.latest_decision(journal)
   for id in reverse 0..journal.entries.size {
     if not objections.is_dispute(journal, id) { continue }
-    answer = objections.last_answer(journal, id) else continue
-    if not (last_stand(journal, id) is some(stand) and stand > answer) { return :reconsider(id) }
+    if objections.has_new_answer(journal, id)
+        or (decision is some(made) and not objections.has_stood_since(journal, id, made)) {
+      return :reconsider(id)
+    }
   }
 
   none

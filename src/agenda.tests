@@ -119,3 +119,39 @@ test "an objection still reaches the voice that it was aimed at once its proposa
   play(edit journal, asks(restless, 4), responds(restless, 4, :pass))
   expect next_turn(journal) == asks(restless, 0)
 }
+
+// Cautious and Tender each stand by an objection, in entries 13 and 16.
+fn two_disputes() -> Journal {
+  var journal = all_heard()
+  for (objector, id) in [(cautious, 13), (tender, 16)] {
+    journal.record(objects(objector, 1))
+    journal.record(responds(restless, id, :pass))
+    journal.record(agrees(if objector == tender { cautious } else { tender }, id))
+  }
+
+  for (objector, id) in [(tender, 16), (cautious, 13)] {
+    play(edit journal, :reconsider(id), responds(objector, id, :stand))
+  }
+
+  journal
+}
+
+test "a decision gives each objector the last word, newest first, before any other proposal" {
+  var journal = two_disputes()
+  for entry in [proposes(tender, 2, "Tell Mum."), decides(9)] { journal.record(entry) }
+  play(edit journal, :reconsider(16), responds(tender, 16, :stand))
+  play(edit journal, :reconsider(13), responds(cautious, 13, :withdraw))
+  expect next_turn(journal) is some(:reply(pairing)) and pairing.line == 21
+}
+
+test "the last word is on the latest decision that stands" {
+  var journal = two_disputes()
+  journal.record(proposes(tender, 2, "Tell Mum."))
+  for voice in 0..3 { journal.record(agrees(voice, 21)) }
+  journal.record(decides(9))
+  play(edit journal, :reconsider(16), responds(tender, 16, :stand))
+  journal.record(decides(21))
+  play(edit journal, :reconsider(16), drops(21))
+  play(edit journal, :reconsider(13), drops(9))
+  expect next_turn(journal) is some(:floor(_))
+}

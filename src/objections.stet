@@ -56,6 +56,15 @@ pub fn last_answer(journal: Journal, id: EntryId) -> EntryId? {
   )
 }
 
+// Says whether the objector has stood by its objection after that entry.
+pub fn has_stood_since(journal: Journal, objection: EntryId, since: EntryId) -> Bool {
+  journal.entries[since + 1..].any(entry => entry.act is :response(to, :stand) and to == objection)
+}
+
+pub fn has_new_answer(journal: Journal, id: EntryId) -> Bool {
+  last_answer(journal, id) is some(answer) and not has_stood_since(journal, id, answer)
+}
+
 pub fn is_withdrawn(journal: Journal, id: EntryId) -> Bool {
   claim result == was_withdrawn(journal, id)
 

@@ -43,15 +43,7 @@ pub fn for_turn(journal: Journal, turn: Turn) -> Text {
       :response(to, _) => hear_objection(journal, pairing, to)
       :ruling(_, _) => panic("nobody is asked about a ruling")
     }
-    :reconsider(objection) => {
-      news = if objections.is_unanswered(journal, objection) {
-        "nobody has answered you, and we won't move on without you. Do you stand by it?"
-      } else {
-        "you've been answered. Does your objection still stand?"
-      }
-
-      "{with_answers(journal, objection)}{name}, {news}\n(stand or withdraw)\n"
-    }
+    :reconsider(objection) => reconsider_objection(journal, objection)
     :floor(_) => "{name}, the floor is yours. Is there a way forward, or anything left unsaid?\n(propose WORDS, say WORDS or pass)\n"
   }
 }
@@ -111,6 +103,22 @@ fn weigh_wording(journal: Journal, pairing: Pairing, proposal: Int) -> Text {
 
   effect_of_pass = if position is :undecided { "" } else { " to stay as you are" }
   "{replay}{journal.voices[listener]}, {question}\n({reply_choices}{effect_of_pass})\n"
+}
+
+fn reconsider_objection(journal: Journal, objection: EntryId) -> Text {
+  var replay = with_answers(journal, objection)
+  question: Text = if objections.is_unanswered(journal, objection) {
+    "nobody has answered you, and we won't move on without you. Do you stand by it?"
+  } else if objections.has_new_answer(journal, objection) {
+    "you've been answered. Does your objection still stand?"
+  } else {
+    decision = rulings.latest_decision(journal) else panic("nothing else brings an objection back")
+    :ruling(wording, _) = journal.entries[decision].act else panic("a decision is a ruling")
+    replay = speech(journal, wording) + replay
+    "proposal {journal.proposal_of(wording)} has been decided on. Does your objection still stand?"
+  }
+
+  "{replay}{journal.voices[journal.voice_of(objection)]}, {question}\n(stand or withdraw)\n"
 }
 
 fn with_answers(journal: Journal, objection: EntryId) -> Text {

@@ -85,3 +85,27 @@ test "each ruling is announced, and so is a decision that lapses" {
     == "Proposal 1 is set aside. To bring it back, a voice can reword or revisit it."
   expect news_of_lapse(journal) == "Your decision on proposal 1 has lapsed."
 }
+
+test "the decided wording is replayed only to an objector that's asked because of it" {
+  var journal = proposed()
+  for entry in [objects(cautious, 1), responds(restless, 4, :pass), agrees(tender, 4)] {
+    journal.record(entry)
+  }
+
+  for voice in 0..3 { journal.record(agrees(voice, 3)) }
+  undecided = next_prompt(journal)
+  journal.record(decides(3))
+  expect next_prompt(journal) == undecided
+
+  for entry in [responds(cautious, 4, :stand), decides(3)] { journal.record(entry) }
+  expect next_prompt(journal) == """
+    [4] Restless puts forward proposal 1:
+      | Go in May.
+    [5] Cautious objects to Restless [2]:
+      | No.
+      [7] Tender agrees with Cautious [5].
+    Cautious, proposal 1 has been decided on. Does your objection still stand?
+    (stand or withdraw)
+
+    """
+}

@@ -25,6 +25,16 @@ pub fn standing_decision(journal: Journal, proposal: ProposalNumber) -> EntryId?
   decision_before(journal, proposal, journal.entries.size)
 }
 
+// The latest of the decisions that stand.
+pub fn latest_decision(journal: Journal) -> EntryId? {
+  for id, entry in reverse journal.entries {
+    :ruling(on, :decide) = entry.act else continue
+    if standing_decision(journal, journal.proposal_of(on)) == id { return id }
+  }
+
+  none
+}
+
 // The proposal whose decision the newest entry has ended.
 pub fn newly_lapsed(journal: Journal) -> ProposalNumber? {
   proposal = try proposal_at_stake(journal, try journal.entries.last())
