@@ -25,7 +25,7 @@ then on the journal says whose turn it is:
 | `agree [WORDS]`, `object WORDS`, `condition WORDS`, `pass` | a line is replayed to the voice |
 | `stand`, `withdraw` | the voice is asked about its own objection |
 | `propose WORDS`, `reword N WORDS`, `revisit N`, `say WORDS` | on any turn after the openings |
-| `/status`, `/script`, `/help`, `/end` | you're speaking as yourself |
+| `/decide N`, `/drop N`, `/status`, `/script`, `/help`, `/end` | you're speaking as yourself |
 
 The session ends when everything has been heard and each voice in a row has nothing to add, or at
 `/end`, or at the end of the input. Here's a short one to try:
@@ -52,6 +52,19 @@ Two things to watch for:
   settle an objection. If it's a condition, begin with `condition`.
 - **Ctrl-C prints no script.** A FILE has every entry by then, but a session with none is lost. Leave
   by `/end`.
+
+## Closing the decision
+`/decide N` records that you've chosen proposal N, whether or not your voices agree on it, and
+`/drop N` sets it aside. Each adds a line that's yours and no voice's, such as
+`[12] (You decide on proposal 2 [9].)`. Neither is allowed while an objection has no answer, and you
+can't decide until every voice has been asked about the wording.
+
+- **A decision** changes no voice's position. The script lists it under DECIDED, with the voices that
+  haven't said yes. A voice with a remaining objection to anything but a proposal is then asked
+  whether that still stands. The decision lapses if its proposal is reworded or set aside, or gets a
+  new objection or condition.
+- **A proposal that's set aside** is no longer put to any voice, and moves to SET ASIDE with each
+  voice's position. Any voice can bring it back by `reword` or `revisit`.
 
 ## What's proved
 The proofs are about calls that return. That none crashes is only tested.

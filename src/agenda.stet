@@ -185,7 +185,7 @@ fn wording_to_weigh(journal: Journal) -> Turn? {
 
 // By the time that this is asked, every objection has been answered or withdrawn. So a voice that
 // objected is asked whether it can live with the wording now.
-fn is_due_to_weigh(journal: Journal, pairing: Pairing) -> Bool {
+pub fn is_due_to_weigh(journal: Journal, pairing: Pairing) -> Bool {
   claim result == not due.has_settled(journal, pairing.listener, pairing.line)
 
   id = last_response(journal, pairing) else return true

@@ -60,7 +60,9 @@ test "commands and lines that can't be used are never recorded" with scenarios {
     output = output_for(concat([setup, openings, noise]))
     expect output.count("Nothing was recorded.") == 4
     expect output.contains("That line isn't UTF-8 text.\n")
-    expect output.contains("The commands are /help, /status, /script and /end.\n")
+    expect output.contains(
+      "The commands are /help, /status, /script, /decide N, /drop N and /end.\n"
+    )
     expect not output.contains("[3]")
   })
 }
@@ -124,6 +126,18 @@ test "/script shows the conversation so far, and the session goes on" with scena
     output = output_for("{setup}Stay.\n/script\nGo.\n")
     expect output.count("THE CONVERSATION\n\n[1] Cautious says:\n  | Stay.\n") == 2
     expect output.count("[2] Restless says:\n  | Go.\n") == 1
+  })
+}
+
+test "a ruling is a command even in the setup and at an opening, and /help covers both"
+    with scenarios {
+  with_tool(() => {
+    output = output_for("/decide 1\n{setup}/drop 1\n/help\n{openings}")
+    expect output.count("First name the decision and the voices") == 1
+    expect output.count("There's no proposal with that number. Nothing was recorded.") == 1
+    expect output.contains("\n  /decide N  ") and output.contains("\n  /drop N  ")
+    expect output.contains("Should I move?\nVoices")
+      and output.contains("[1] Cautious says:\n  | Stay.")
   })
 }
 
@@ -193,6 +207,22 @@ test "a session that's put down after every line ends as one that wasn't" with s
 
     expect saved_script().contains("[13] ")
     expect output_for("{setup}{lines.join("\n")}").ends_with(saved_script())
+  })
+}
+
+test "a ruling is saved whole or not at all, and isn't announced unless it was" with scenarios {
+  with_tool(() => {
+    _ = run_command("j", input: "{setup}{openings}propose Visit.\nagree\npass\n")
+    check_all_or_nothing("j", input: "/decide 1\n", reads: ["j --script"])
+
+    process = start_command("j")
+    expect becomes_true(1s, () => process.stdout().contains("condition WORDS or pass)"))
+    main_host().edit_disk(disk => { disk.free_bytes = 0 })
+    process.type_text("/drop 1\n")
+    expect process.wait_for_exit(1m) == 1
+    expect not process.stdout().contains("Proposal 1 is set aside")
+    expect process.stdout().contains("(You set aside proposal 1 [3].)")
+    expect not saved_script().contains("You set aside")
   })
 }
 

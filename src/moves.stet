@@ -1,7 +1,7 @@
-// Reads what the writer types as a voice. The first word says what kind of move it is, so the
-// journal never has to guess at what the rest means.
+// Reads what the writer types as a voice, or as a ruling. The first word says what kind of move it
+// is, so the journal never has to guess at what the rest means.
 import unicode
-import ./journal { ProposalNumber, Response }
+import ./journal { ProposalNumber, Response, Ruling }
 import ./words { Words }
 
 pub type Move =
@@ -14,6 +14,7 @@ pub type Move =
 pub table Problem       | message: Str {
   unknown_verb          | "Begin with a word that says what this voice is doing."
   needs_number          | "Give the proposal's number, as in: reword 1 Go in June, or: revisit 1"
+  ruling_needs_number   | "Give the proposal's number, as in /decide 1 or /drop 1."
   extra_words           | "That move takes no words, and they'd be lost."
   conditional_agreement | "That sounds like a condition. If it is, begin with: condition"
 }
@@ -45,14 +46,30 @@ pub fn parse(line: Str) -> Move {
     "propose" => :propose(words.from_typed(rest))
     "reword" => {
       (number, wording) = split_first_word(rest)
-      :reword(proposal_number(number), words.from_typed(wording))
+      :reword(proposal_number(number) else fail Problem.needs_number, words.from_typed(wording))
     }
     "revisit" => {
       (number, extra) = split_first_word(rest)
-      without_words(:revisit(proposal_number(number)), extra)
+      without_words(:revisit(proposal_number(number) else fail Problem.needs_number), extra)
     }
     else => fail Problem.unknown_verb
   }
+}
+
+// The ruling that the line begins with, whatever follows it.
+pub fn named_ruling(line: Str) -> Ruling? {
+  (command, _) = split_first_word(line)
+  Ruling.from_name((try command.strip_prefix("/")).lower_ascii())
+}
+
+// The number in a line such as "/decide 1".
+pub fn ruled_proposal(line: Str) -> ProposalNumber {
+  words.refuse_control_characters(line)
+  (_, rest) = split_first_word(line)
+  (number, extra) = split_first_word(rest)
+  proposal = proposal_number(number) else fail Problem.ruling_needs_number
+  if not extra.is_empty() { fail Problem.extra_words }
+  proposal
 }
 
 fn split_first_word(line: Str) -> (Str, Str) {
@@ -79,7 +96,6 @@ fn without_words(take move: Move, rest: Str) -> Move {
   move
 }
 
-fn proposal_number(word: Str) -> ProposalNumber {
-  number = word.trim_suffix(":").to_int() else fail Problem.needs_number
-  ProposalNumber.of(number) else fail Problem.needs_number
+fn proposal_number(word: Str) -> ProposalNumber? {
+  ProposalNumber.of(try word.trim_suffix(":").to_int())
 }

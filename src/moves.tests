@@ -76,3 +76,16 @@ test "a move's words are the ones that were typed" (typed: Words) {
   verb = each("object", "condition", "say", "propose", "reword 1")
   expect parse("{verb} {typed}").words() == unicode.trim(typed)
 }
+
+test "a ruling is a slash, its name and a proposal's number" {
+  expect named_ruling(each("/decide 2", " /DECIDE\t2 ", "/decide")) == :decide
+  expect named_ruling("/drop it") == :drop
+  expect named_ruling(each("decide 2", "/ decide 2", "/decide2", "/decided 2", "/end", "")) is none
+
+  expect ruled_proposal(each("/decide 2", " /drop\t2: ")) == 2
+  expect ruled_proposal(
+    each("/decide", "/drop 0", "/drop -1", "/decide it now", "/decide 0 today")
+  ) fails Problem.ruling_needs_number
+  expect ruled_proposal(each("/decide 1 today", "/drop 1 2")) fails Problem.extra_words
+  expect ruled_proposal("/drop 1\u{c}") fails words.Problem.control_character
+}

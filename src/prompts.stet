@@ -6,6 +6,7 @@ import ./pairings { Pairing }
 import ./proposals
 import ./rulings
 import ./script { indented, speech }
+import ./session { Refusal }
 
 pub const help: Str = """
   Write as the voice that's being asked. An opening takes no move: the whole line is its words.
@@ -24,6 +25,8 @@ pub const help: Str = """
     revisit N          have this voice asked about proposal N again
     say WORDS          add a line, which the other voices will hear later
   As yourself:
+    /decide N          decide on proposal N, agreed or not, once every voice has been asked
+    /drop N            set proposal N aside, until a voice rewords or revisits it
     /status            show what's agreed and what isn't
     /script            show the conversation so far
     /end               end the session, and print the script
@@ -44,7 +47,15 @@ pub fn for_turn(journal: Journal, turn: Turn) -> Text {
       :ruling(_, _) => panic("nobody is asked about a ruling")
     }
     :reconsider(objection) => reconsider_objection(journal, objection)
-    :floor(_) => "{name}, the floor is yours. Is there a way forward, or anything left unsaid?\n(propose WORDS, say WORDS or pass)\n"
+    :floor(_) => {
+      hint = if rulings.has_proposal_left(journal) {
+        "(or as yourself: /decide N or /drop N)\n"
+      } else {
+        ""
+      }
+
+      "{name}, the floor is yours. Is there a way forward, or anything left unsaid?\n(propose WORDS, say WORDS or pass)\n{hint}"
+    }
   }
 }
 
@@ -173,6 +184,16 @@ pub fn news(journal: Journal) -> Text? {
 // This follows any other news of the newest entry.
 pub fn news_of_lapse(journal: Journal) -> Text? {
   "Your decision on proposal {try rulings.newly_lapsed(journal)} has lapsed."
+}
+
+pub fn for_refusal(journal: Journal, refusal: Refusal) -> Text {
+  match refusal {
+    :set_aside(proposal) => "Proposal {proposal} has been set aside."
+    :already_decided(proposal) => "You've already decided on proposal {proposal}."
+    :waiting(voice) => "{journal.voices[voice]} is still waiting for an answer."
+    :still_to_ask(voice, proposal) =>
+      "{journal.voices[voice]} is still to be asked about proposal {proposal}."
+  }
 }
 
 pub fn warning_before_end(journal: Journal) -> Text? {

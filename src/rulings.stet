@@ -1,6 +1,7 @@
 // What has become of the writer's own lines. Like a reply, a ruling is on a wording and not on a
 // proposal, so an edit leaves it behind.
 import ./journal { Entry, EntryId, Journal, ProposalNumber }
+import ./proposals
 
 // The writer set this wording aside, and it hasn't been taken up since. A session only takes it up
 // by a revisit, but in a file that was edited by hand a later ruling may too.
@@ -23,6 +24,14 @@ pub fn is_set_aside(journal: Journal, wording: EntryId) -> Bool {
 
 pub fn standing_decision(journal: Journal, proposal: ProposalNumber) -> EntryId? {
   decision_before(journal, proposal, journal.entries.size)
+}
+
+// Says whether some proposal is neither decided nor set aside.
+pub fn has_proposal_left(journal: Journal) -> Bool {
+  proposals.all(journal).any(
+    ((proposal, wording)) => standing_decision(journal, proposal) is none
+      and not is_set_aside(journal, wording)
+  )
 }
 
 // The latest of the decisions that stand.

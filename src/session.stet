@@ -1,18 +1,26 @@
 // Applies the writer's moves to the journal. The writer never names a voice: a move belongs to the
-// voice whose turn it is.
+// voice whose turn it is, and a ruling to none.
 import ./agenda { attends_to, Turn }
 import ./due { is_due, is_next }
-import ./journal { Act, Entry, EntryId, Journal, Response }
+import ./journal { Act, Entry, EntryId, Journal, ProposalNumber, Response, Ruling, VoiceId }
 import ./moves { Move }
 import ./objections { nobody_has_answered }
 import ./pairings { Pairing }
 import ./proposals { is_latest_wording }
+import ./rulings
 
 pub table Problem  | message: Str {
   out_of_turn      | "That isn't one of this turn's choices."
   no_such_proposal | "There's no proposal with that number."
   same_wording     | "That's the proposal's wording already."
 }
+
+// Why the writer can't rule on a proposal that exists.
+pub type Refusal =
+  | set_aside(ProposalNumber)
+  | already_decided(ProposalNumber)
+  | waiting(VoiceId)
+  | still_to_ask(voice: VoiceId, proposal: ProposalNumber)
 
 pub type Session { pub readonly journal: Journal, quiet_voices: Size = 0 }
 
@@ -83,6 +91,41 @@ pub fn Session.play(edit self, move: Move) -> EntryId? {
   @journal.record(entry) catch _ { panic("the agenda only asks for entries that fit") }
   @quiet_voices = 0
   id
+}
+
+// Records the writer's own line, whoever's turn it is.
+pub fn Session.rule(edit self, ruling: Ruling, proposal: ProposalNumber) {
+  wording = wording_of(@journal, proposal)
+  if refusal(@journal, ruling, proposal, wording) is some(reason) { fail reason }
+
+  entry = Entry { voice: none, act: :ruling(wording, ruling) }
+  @journal.record(entry) catch _ { panic("a ruling that isn't refused fits") }
+  @quiet_voices = 0
+}
+
+fn refusal(
+  journal: Journal,
+  ruling: Ruling,
+  proposal: ProposalNumber,
+  wording: EntryId,
+) -> Refusal? {
+  if rulings.is_set_aside(journal, wording) { return :set_aside(proposal) }
+  if ruling is :decide and rulings.standing_decision(journal, proposal) is not none {
+    return :already_decided(proposal)
+  }
+
+  if objections.oldest_unanswered(journal) is some(objection) {
+    return :waiting(journal.voice_of(objection))
+  }
+
+  if ruling is :drop { return none }
+  for listener in 0..journal.voices.size {
+    if agenda.is_due_to_weigh(journal, Pairing { listener, line: wording }) {
+      return :still_to_ask(listener, proposal)
+    }
+  }
+
+  none
 }
 
 // The entry is in the name of the voice that was asked, and has the move's words and no others. If

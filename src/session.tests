@@ -1,4 +1,6 @@
-import ./samples { agrees, cautious, journal_of, objects, proposes, restless, says, tender }
+import ./samples {
+  agrees, cautious, decides, journal_of, objects, proposes, restless, says, tender,
+}
 
 // Restless is about to be asked about Cautious's opening.
 fn opened() -> Session {
@@ -50,4 +52,44 @@ test "the session ends when every voice in a row has nothing to add" {
 
   session.type_lines(["pass"])
   expect session.turn() is none
+}
+
+test "a ruling that's refused gives the first reason that applies" {
+  var session = opened()
+  session.type_lines(["propose Go.", "agree", "agree", "agree", "propose Stay."])
+  session.rule(:decide, 1)
+  session.rule(:drop, 2)
+  session.type_lines(["propose Wait.", "object No."])
+  before = copy session
+  ruling = each(Ruling.all)
+  expect session.rule(ruling, 4) fails Problem.no_such_proposal
+  expect session.rule(ruling, 2) fails Refusal.set_aside(2)
+  expect session.rule(:decide, 1) fails Refusal.already_decided(1)
+  expect session.rule(:drop, 1) fails Refusal.waiting(cautious)
+  expect session.rule(ruling, 3) fails Refusal.waiting(cautious)
+  expect session == before
+}
+
+test "a decision waits for each voice that's to be asked, in the order that they were named" {
+  var session = opened()
+  session.type_lines(["propose Go.", "agree"])
+
+  // Tender is asked next, but Restless was named before it.
+  expect session.rule(:decide, 1) fails Refusal.still_to_ask(restless, 1)
+
+  session.type_lines(["pass", "pass", "revisit 1"])
+  expect session.rule(:decide, 1) fails Refusal.still_to_ask(restless, 1)
+
+  session.type_lines(["pass"])
+  session.rule(:decide, 1)
+  expect session.journal.entries.last() == decides(3)
+}
+
+test "a ruling restarts the floor's round" {
+  var session = opened()
+  session.type_lines(List.filled(6, "agree") + ["propose Go.", "pass", "pass", "pass"])
+  first = session.turn()
+  session.type_lines(["pass", "pass"])
+  session.rule(each(Ruling.all), 1)
+  expect session.turn() == first
 }
