@@ -363,3 +363,16 @@ test "--script needs a journal" with scenarios {
       == CommandResult { exit_code: 1, stderr: "choir: \"j\": no such file or folder\n" }
   })
 }
+
+// Whole sessions, in the owner's wording. NAME.in is what's typed, and NAME.out is what's printed.
+const case_files = embed "../test/cases/"
+
+fn case_file(name: Str) -> Text {
+  (_, contents) = case_files.first_where(((file, _)) => file == name) else panic("no {name}")
+  contents.utf8() else panic("{name} isn't text")
+}
+
+test "sessions that decide and set aside print just what the owner asked for" with scenarios {
+  name = each("drop-and-decide", "last-word", "refusals", "lapses", "bring-back")
+  with_tool(() => expect output_for(case_file("{name}.in")) == case_file("{name}.out"))
+}
