@@ -376,3 +376,17 @@ test "sessions that decide and set aside print just what the owner asked for" wi
   name = each("drop-and-decide", "last-word", "refusals", "lapses", "bring-back")
   with_tool(() => expect output_for(case_file("{name}.in")) == case_file("{name}.out"))
 }
+
+test "a journal from before there were rulings opens, and keeps those that are added"
+    with scenarios {
+  with_tool(() => {
+    write_file("move.json", case_file("old-journal.json"))
+    for name in ["old-journal-1", "old-journal-2"] {
+      expect run_command("move.json", input: case_file("{name}.in"))
+        == CommandResult { exit_code: 0, stdout: case_file("{name}.out") }
+    }
+
+    expect run_command("move.json --script")
+      == CommandResult { exit_code: 0, stdout: case_file("old-journal-3.out") }
+  })
+}

@@ -1,0 +1,4 @@
+propose Stay.
+/drop 2
+/decide 1
+/end

@@ -1,0 +1,2 @@
+withdraw
+/end
