@@ -8,19 +8,36 @@ import ./pairings { Pairing }
 import ./prompts
 import ./proposals
 import ./script
-import ./session { Session }
+import ./session as sessions { Refusal, Session }
 
-type Verb = agree | object | condition | pass | stand | withdraw | say | propose | reword | revisit
+type Verb =
+  | agree
+  | object
+  | condition
+  | pass
+  | stand
+  | withdraw
+  | say
+  | propose
+  | reword
+  | revisit
+  | decide
+  | drop
+
 type VoiceCount = Int where 2 <= it <= 5
 
 // Line n's words are "words n.", so any that are shown can be traced to the voice that typed them.
 type Line { voice: Int, verb: Verb, about: Int?, proposal: Int? }
+
+const writer = -1  // In place of a voice, for the writer's own lines.
 
 type Proposal {
   wording: Int,
   accepted: Map<Int, Int> = Map(),  // From a voice to the line in which it said yes.
   objections: Map<Int, Int> = Map(),
   settled: Set<Int> = Set(),  // The voices that aren't to be asked about this wording again.
+  decision: Int? = none,      // The line that decided on it, while that stands.
+  is_aside: Bool = false,
 }
 
 type Model {
@@ -34,6 +51,8 @@ type Model {
   replies: Map<(Int, Int), Int> = Map(),
   withdrawn: Set<Int> = Set(),
   newly_answered: Set<Int> = Set(),  // Lines that were replied to since their voice stood by them.
+  last_stands: Map<Int, Int> = Map(),
+  last_voice: Int = 0,
   quiet_voices: Int = 0,
 }
 
@@ -41,6 +60,7 @@ fn Model.add(edit self, line: Line) {
   id = @lines.size
   @lines.push(line)
   @quiet_voices = 0
+  if line.voice != writer { @last_voice = line.voice }
   if line.verb is :propose { @proposals.push(Proposal { wording: id }) }
   if line.verb is :reword and line.proposal is some(number) {
     @proposals[number - 1] = Proposal { wording: id }
@@ -50,6 +70,9 @@ fn Model.add(edit self, line: Line) {
   if edit @proposals.first_where(proposal => proposal.wording == about) is some(proposal) {
     proposal.settled.retain(other => other != line.voice)
     if line.verb is :agree | :pass { proposal.settled.add(line.voice) }
+    if line.verb is :decide { proposal.decision = id }
+    if line.verb is :object | :condition | :drop { proposal.decision = none }
+    if line.verb is :drop | :revisit { proposal.is_aside = line.verb is :drop }
   }
 
   match line.verb {
@@ -59,6 +82,7 @@ fn Model.add(edit self, line: Line) {
       @dodged.add((line.voice, about))
     }
     :stand => {
+      @last_stands[about] = id
       @dodged.retain(((_, dodged)) => dodged != about)
       @newly_answered.retain(other => other != about)
     }
@@ -70,7 +94,7 @@ fn Model.add(edit self, line: Line) {
         each_proposal.objections.retain((_, other) => other != about)
       }
     }
-    :say | :propose | :reword | :revisit => {}
+    :say | :propose | :reword | :revisit | :decide | :drop => {}
   }
 }
 
@@ -116,6 +140,18 @@ fn Model.ask(self, due: [(Int, Int)]) -> Turn? {
   :reply(Pairing { listener, line })
 }
 
+// The proposal whose decision is the latest that stands.
+fn Model.last_decided(self) -> Proposal? {
+  @proposals
+    .filter(proposal => proposal.decision is not none)
+    .max_by(proposal => proposal.decision else 0)
+}
+
+fn Model.has_last_word(self, objection: Int) -> Bool {
+  decision = @last_decided()?.decision else return false
+  not (@last_stands.get(objection) is some(stand) and stand > decision)
+}
+
 // The order of questions in NOTES.md.
 fn Model.next_turn(self) -> Turn? {
   if @unanswered.first() is some(line) {
@@ -138,8 +174,12 @@ fn Model.next_turn(self) -> Turn? {
   }
 
   if @ask(objections) is some(turn) { return turn }
-  if @disputes.last_where(id => @newly_answered.has(id)) is some(id) { return :reconsider(id) }
+  if @disputes.last_where(id => @newly_answered.has(id) or @has_last_word(id)) is some(id) {
+    return :reconsider(id)
+  }
+
   for proposal in @proposals {
+    if proposal.is_aside { continue }
     for voices in [@others(proposal.wording), [@lines[proposal.wording].voice]] {
       due = voices.filter(voice => not proposal.settled.has(voice))
       if @ask(due.map(voice => (voice, proposal.wording))) is some(turn) { return turn }
@@ -148,7 +188,7 @@ fn Model.next_turn(self) -> Turn? {
 
   if @ask(statements) is some(turn) { return turn }
   if @quiet_voices == @voice_count { return none }
-  :floor((@lines[@lines.size - 1].voice + 1 + @quiet_voices) % @voice_count)
+  :floor((@last_voice + 1 + @quiet_voices) % @voice_count)
 }
 
 fn Model.check_turn(self, turn: Turn?) {
@@ -177,7 +217,8 @@ fn Model.check_turn(self, turn: Turn?) {
 
       // Nothing is left unheard by the time that the floor opens.
       if turn is none | some(:floor(_)) {
-        expect line.verb is not :say and not @proposals.any(proposal => proposal.wording == id)
+        expect line.verb is not :say
+        expect not @proposals.any(proposal => proposal.wording == id and not proposal.is_aside)
       }
     }
   }
@@ -192,7 +233,8 @@ fn Model.heading(self, id: Int) -> Text {
     "Voice{@lines[about].voice}"
   }
 
-  "[{id + 1}] Voice{line.voice} " + match line.verb {
+  speaker: Text = if line.voice == writer { "(You" } else { "Voice{line.voice}" }
+  "[{id + 1}] {speaker} " + match line.verb {
     :say => "says:"
     :propose => "puts forward {subject}:"
     :reword => "rewords {subject}:"
@@ -203,6 +245,8 @@ fn Model.heading(self, id: Int) -> Text {
     :stand => "stands by its objection [{about + 1}]."
     :withdraw => "withdraws its objection [{about + 1}]."
     :revisit => "asks to revisit {subject} [{about + 1}]."
+    :decide => "decide on {subject} [{about + 1}].)"
+    :drop => "set aside {subject} [{about + 1}].)"
   }
 }
 
@@ -231,6 +275,11 @@ fn Model.news(self) -> Text? {
   }
 
   index = try @proposals.find_where(proposal => proposal.wording == last.about)
+  if last.verb is :decide { return "You've decided on proposal {index + 1}." }
+  if last.verb is :drop {
+    return "Proposal {index + 1} is set aside. To bring it back, a voice can reword or revisit it."
+  }
+
   if last.verb is not :agree or @proposals[index].accepted.size < @voice_count { return none }
   "Proposal {index + 1} is agreed: every voice can live with it. Go on, or /end for the script."
 }
@@ -249,8 +298,16 @@ fn Model.check_remarks(self, prompt: Str, turn: Turn, voice: Int, about: Int) {
   expect prompt.contains("Voice{speaker} is waiting for") == (is_asked_to_answer and is_waiting)
   expect prompt.contains("this was meant for you") == (is_asked_to_answer and not is_waiting)
   expect prompt.contains("nobody has answered you") == (turn is :reconsider(_) and is_waiting)
+  is_last_word = turn is :reconsider(_) and not is_waiting and not @newly_answered.has(about)
   expect prompt.contains("you've been answered")
-    == (has_objected or (turn is :reconsider(_) and not is_waiting))
+    == (has_objected or (turn is :reconsider(_) and not is_waiting and not is_last_word))
+  expect prompt.contains("has been decided on") == is_last_word
+  if is_last_word {
+    wording = @last_decided()?.wording else panic("no decision stands")
+    expect @quoted_lines(prompt)[..2] == [wording, about]
+    expect prompt.contains(", proposal {@lines[wording].proposal else 0} has been decided on.")
+  }
+
   expect prompt.contains("you haven't replied to Voice{speaker} yet")
     == (verb is :say and @reply_count(voice, about) == 0)
   if @lines[about].proposal is some(number) and not is_undecided_author {
@@ -282,11 +339,43 @@ fn Model.quoted_lines(self, shown: Str) -> List<Int> {
   quoted
 }
 
+fn Model.check_decided(self, shown: Str?) {
+  decided = @proposals.filter(proposal => proposal.decision is not none)
+  expect (shown is none) == decided.is_empty()
+  expect rows_starting(shown else "", "") == decided.flat_map(proposal => {
+    names = List
+      .filled_by(@voice_count, voice => voice)
+      .filter(voice => not proposal.accepted.has(voice))
+      .map(voice => "Voice{voice}")
+    verdict: Text = if names.is_empty() {
+      "It is agreed."
+    } else {
+      "It isn't agreed: there's no yes from {names.join(", ")}."
+    }
+
+    rows: List<Text> = ["", @heading(proposal.wording), "| words {proposal.wording}.", verdict]
+    rows
+  })
+}
+
+fn Model.check_set_aside(self, shown: Str?) {
+  aside = @proposals.filter(proposal => proposal.is_aside)
+  expect (shown is none) == aside.is_empty()
+  expect rows_starting(shown else "", "Voice") == aside.flat_map(proposal => @stances(proposal))
+  expect @quoted_lines(shown else "") == aside.flat_map(proposal => {
+    positions = proposal.accepted.entry_list() + proposal.objections.entry_list()
+    [proposal.wording] + positions.sorted_by(line => line.key).map(line => line.value)
+  })
+}
+
 fn Model.check_script(self, journal: Journal) {
-  (conversation, some(standing)) =
-    script.text(journal).cut_text("\nAGREED\n") else panic("no heading")
-  (agreed, some(remaining)) =
-    standing.cut_text("\nREMAINING DISAGREEMENTS\n") else panic("no heading")
+  whole = script.text(journal)
+  (top, some(standing)) = whole.cut_text("\nAGREED\n") else panic("no heading")
+  (conversation, decided) = top.cut_text("\nDECIDED\n")
+  (agreed, some(bottom)) = standing.cut_text("\nREMAINING DISAGREEMENTS\n") else panic("no heading")
+  (remaining, aside) = bottom.cut_text("\nSET ASIDE\n")
+  @check_decided(decided)
+  @check_set_aside(aside)
   expect @quoted_lines(conversation)
     == List.filled_by(@lines.size, id => id).filter(id => has_words(@lines[id].verb))
   expect rows_starting(conversation, "[") == List.filled_by(@lines.size, id => @heading(id))
@@ -298,6 +387,7 @@ fn Model.check_script(self, journal: Journal) {
   for index, proposal in @proposals {
     is_agreed = proposal.accepted.size == @voice_count
     expect proposals.is_agreed(journal, index + 1) == is_agreed
+    if proposal.is_aside { continue }
 
     // Wherever a voice is said to live with a proposal, the words of its yes are quoted.
     yeses = proposal.accepted.entry_list().sorted_by(yes => yes.key).map(yes => yes.value)
@@ -327,6 +417,52 @@ fn has_words(verb: Verb) -> Bool {
   verb is :agree | :object | :condition | :say | :propose | :reword
 }
 
+// The ticket's reasons for refusing a ruling on a proposal that exists, in its order.
+fn Model.refusal(self, verb: Verb, number: Int) -> Refusal? {
+  proposal = @proposals[number - 1]
+  if proposal.is_aside { return :set_aside(number) }
+  if verb is :decide and proposal.decision is not none { return :already_decided(number) }
+  if @unanswered.first() is some(oldest) { return :waiting(@lines[oldest].voice) }
+  for voice in 0..@voice_count {
+    if verb is :decide and not proposal.settled.has(voice) { return :still_to_ask(voice, number) }
+  }
+
+  none
+}
+
+// Adds a line that the session has just recorded, and checks what the journal says of it.
+fn Model.follow(edit self, journal: Journal, line: Line) {
+  stood = @proposals.map(proposal => proposal.decision is not none)
+  @add(line)
+  expect prompts.news(journal) == @news()
+
+  var lapse: Text? = none
+  for index, did_stand in stood {
+    if did_stand and @proposals[index].decision is none {
+      lapse = "Your decision on proposal {index + 1} has lapsed."
+    }
+  }
+
+  expect prompts.news_of_lapse(journal) == lapse
+}
+
+fn rule(edit session: Session, edit model: Model, verb: Verb, proposal: Int) {
+  ruling = moves.named_ruling("/{verb.name} {proposal}") else panic("not a ruling")
+  if proposal > model.proposals.size {
+    expect session.rule(ruling, proposal) fails sessions.Problem.no_such_proposal
+    return
+  }
+
+  session.rule(ruling, proposal) catch Refusal(reason) {
+    expect reason == model.refusal(verb, proposal)
+    return
+  }
+
+  expect model.refusal(verb, proposal) is none
+  about = model.proposals[proposal - 1].wording
+  model.follow(session.journal, Line { voice: writer, verb, about, proposal: none })
+}
+
 // Types the move if the turn allows it, and otherwise checks that it's refused.
 fn play(edit session: Session, edit model: Model, turn: Turn, verb: Verb, proposal: Int) {
   (voice, about): (Int, Int?) = match turn {
@@ -337,6 +473,9 @@ fn play(edit session: Session, edit model: Model, turn: Turn, verb: Verb, propos
 
   prompt = prompts.for_turn(session.journal, turn)
   expect prompt.lines().any(row => row.starts_with("Voice{voice}, "))
+  expect prompt.ends_with("\n(or as yourself: /decide N or /drop N)\n")
+    == (turn is :floor(_)
+      and model.proposals.any(left => left.decision is none and not left.is_aside))
   quoted = model.quoted_lines(prompt)
   if about is some(line) {
     expect quoted.has(line)
@@ -361,6 +500,7 @@ fn play(edit session: Session, edit model: Model, turn: Turn, verb: Verb, propos
     :stand | :withdraw => turn is :reconsider(_)
     :say | :propose => true
     :reword | :revisit => proposal <= model.proposals.size
+    :decide | :drop => return rule(edit session, edit model, verb, proposal)
   }
 
   move = moves.parse("{verb.name}{number}{words}")
@@ -375,15 +515,13 @@ fn play(edit session: Session, edit model: Model, turn: Turn, verb: Verb, propos
     return
   }
 
-  model.add(match verb {
+  model.follow(session.journal, match verb {
     :say => Line { voice, verb, about: none, proposal: none }
     :propose => Line { voice, verb, about: none, proposal: model.proposals.size + 1 }
     :reword => Line { voice, verb, about: none, proposal }
     :revisit => Line { voice, verb, about: model.proposals[proposal - 1].wording, proposal: none }
     else => Line { voice, verb, about, proposal: none }
   })
-
-  expect prompts.news(session.journal) == model.news()
 }
 
 // Agreeing is likeliest, so that arguments end and proposals get through.
@@ -422,6 +560,15 @@ test "a session keeps every rule, and can always be brought to its end" (
     }
 
     play(edit session, edit model, turn, verb, 1 + rng.below(2))
+
+    // A decision is only allowed at a few moments, so it's also tried between the turns.
+    if voice_count <= model.lines.size
+        and step < 70
+        and session.turn() is not none
+        and rng.below(4) == 0 {
+      rule(edit session, edit model, :decide, 1 + rng.below(3))
+    }
+
     if step % 5 == 0 { model.check_script(session.journal) }
   }
 
