@@ -82,6 +82,22 @@ pub type Journal {
     }
   }
 
+  // A ruling is on what was then the proposal's current wording.
+  claim every id, entry in @entries {
+    if entry.act is :ruling(on, _) {
+      on < id and @entries[on].act is :wording(proposal, _) and every between in on + 1..id {
+        not (@entries[between].act is :wording(edited, _) and edited == proposal)
+      }
+    }
+  }
+
+  // Every voice was asked about a wording before the writer decided on it.
+  claim every id, entry in @entries {
+    if entry.act is :ruling(on, :decide) {
+      every voice in 0..@voices.size { was_asked_before(@entries, voice, on, id) }
+    }
+  }
+
   // Nothing that has been recorded is ever changed or removed.
   claim every method {
     @question == old @question
@@ -89,6 +105,15 @@ pub type Journal {
       and @entries.size >= old @entries.size
       and @entries[..old @entries.size] == old @entries
   }
+
+pub spec fn was_asked_before(entries: [Entry], voice: Int, wording: Int, end: Int) -> Bool {
+  any id, entry in entries {
+    id < end
+      and entry.voice == voice
+      and entry.act is :response(to, :agree(_) | :object(_) | :condition(_) | :pass)
+      and to == wording
+  }
+}
 
 pub fn is_name_taken(voices: [Words], name: Str) -> Bool {
   key = unicode.name_key(name)

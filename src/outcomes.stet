@@ -2,7 +2,7 @@
 import ./journal { EntryId, Journal }
 import ./objections { nobody_has_answered, still_divides }
 import ./proposals { everyone_has_accepted, is_latest_wording, still_objects }
-import ./rulings { lies_aside }
+import ./rulings { is_decided, lies_aside }
 
 // Each proposal is in just one of these parts.
 pub type Part = agreed | open | set_aside
@@ -36,8 +36,17 @@ pub fn wordings(journal: Journal, wanted: Part) -> List<EntryId> {
 
 // The wordings on which a decision stands. Each is also in one of the parts.
 pub fn decided(journal: Journal) -> List<EntryId> {
+  claim every id: EntryId { result.has(id) == is_decided_wording(journal, id) }
+
   var found = List<EntryId>()
-  for (proposal, wording) in proposals.all(journal) {
+  for done, (proposal, wording) in proposals.all(journal) {
+    invariant every id: EntryId {
+      found.has(id)
+        == (is_decided_wording(journal, id)
+          and journal.entries[id].act is :wording(number, _)
+          and number <= done)
+    }
+
     if rulings.standing_decision(journal, proposal) is not none { found.push(wording) }
   }
 
@@ -100,6 +109,13 @@ spec fn is_proposal(journal: Journal, id: Int, wanted: Part) -> Bool {
       :open => not lies_aside(journal, id) and not everyone_has_accepted(journal, proposal)
       :set_aside => lies_aside(journal, id)
     }
+}
+
+spec fn is_decided_wording(journal: Journal, id: Int) -> Bool {
+  journal.entries.get(id) is some(entry)
+    and entry.act is :wording(proposal, _)
+    and is_latest_wording(journal, proposal, id)
+    and is_decided(journal, proposal)
 }
 
 spec fn stands_against_proposal(journal: Journal, id: Int) -> Bool {

@@ -102,6 +102,10 @@ pub fn position(journal: Journal, voice: VoiceId, wording: EntryId) -> Position 
 }
 
 pub fn without_yes(journal: Journal, wording: EntryId) -> List<VoiceId> {
+  claim every voice: VoiceId {
+    result.has(voice) == (voice < journal.voices.size and not has_accepted(journal, voice, wording))
+  }
+
   var voices = List<VoiceId>()
   for voice in 0..journal.voices.size {
     if position(journal, voice, wording) is not :accepts(_) { voices.push(voice) }

@@ -1,7 +1,7 @@
 // What has become of the writer's own lines. Like a reply, a ruling is on a wording and not on a
 // proposal, so an edit leaves it behind.
-import ./journal { Entry, EntryId, Journal, ProposalNumber }
-import ./proposals
+import ./journal { Entry, EntryId, Journal, ProposalNumber, was_asked_before }
+import ./proposals { is_latest_wording }
 
 // The writer set this wording aside, and it hasn't been taken up since. A session only takes it up
 // by a revisit, but in a file that was edited by hand a later ruling may too.
@@ -22,7 +22,61 @@ pub fn is_set_aside(journal: Journal, wording: EntryId) -> Bool {
   journal.entries[last].act is :ruling(_, :drop)
 }
 
+// The entry is the writer's decision on the proposal. Up to `end`, the proposal hasn't been
+// reworded, objected to, given a condition or ruled on again.
+pub spec fn stands_until(journal: Journal, proposal: Int, id: Int, end: Int) -> Bool {
+  id < end
+    and journal.entries.get(id) is some(entry)
+    and entry.act is :ruling(on, :decide)
+    and is_wording_of(journal, proposal, on)
+    and every later, next in journal.entries {
+      if id < later < end {
+        not is_wording_of(journal, proposal, later)
+          and not (next.act is :response(to, :object(_) | :condition(_)) | :ruling(to, _)
+            and is_wording_of(journal, proposal, to))
+      }
+    }
+}
+
+pub spec fn is_decided(journal: Journal, proposal: Int) -> Bool {
+  any id in 0..journal.entries.size { stands_until(journal, proposal, id, journal.entries.size) }
+}
+
+// The entry is a decision that still stands, on any proposal.
+pub spec fn still_stands(journal: Journal, id: Int) -> Bool {
+  journal.entries.get(id) is some(entry)
+    and entry.act is :ruling(on, _)
+    and journal.entries.get(on) is some(line)
+    and line.act is :wording(proposal, _)
+    and stands_until(journal, proposal, id, journal.entries.size)
+}
+
+spec fn is_wording_of(journal: Journal, proposal: Int, id: Int) -> Bool {
+  journal.entries.get(id) is some(entry) and entry.act is :wording(number, _) and number == proposal
+}
+
 pub fn standing_decision(journal: Journal, proposal: ProposalNumber) -> EntryId? {
+  claim (result is not none) == is_decided(journal, proposal)
+  claim every id: EntryId {
+    (result == id) == stands_until(journal, proposal, id, journal.entries.size)
+  }
+
+  // The writer is never held to words that have changed or were set aside, that a voice hadn't
+  // heard, or that one has objected to since.
+  claim if result is some(id) {
+    journal.entries[id].act is :ruling(wording, :decide)
+      and is_latest_wording(journal, proposal, wording)
+      and not lies_aside(journal, wording)
+      and every voice in 0..journal.voices.size {
+        was_asked_before(journal.entries, voice, wording, id)
+      }
+      and every later, entry in journal.entries {
+        not (later > id
+          and entry.act is :response(to, :object(_) | :condition(_))
+          and to == wording)
+      }
+  }
+
   decision_before(journal, proposal, journal.entries.size)
 }
 
@@ -36,6 +90,11 @@ pub fn has_proposal_left(journal: Journal) -> Bool {
 
 // The latest of the decisions that stand.
 pub fn latest_decision(journal: Journal) -> EntryId? {
+  claim if result is some(latest) { still_stands(journal, latest) }
+  claim every id in 0..journal.entries.size {
+    if still_stands(journal, id) { result is some(latest) and id <= latest }
+  }
+
   for id, entry in reverse journal.entries {
     :ruling(on, :decide) = entry.act else continue
     if standing_decision(journal, journal.proposal_of(on)) == id { return id }
@@ -46,6 +105,13 @@ pub fn latest_decision(journal: Journal) -> EntryId? {
 
 // The proposal whose decision the newest entry has ended.
 pub fn newly_lapsed(journal: Journal) -> ProposalNumber? {
+  claim every proposal: ProposalNumber {
+    (result == proposal)
+      == (not is_decided(journal, proposal) and any id in 0..journal.entries.size {
+        stands_until(journal, proposal, id, journal.entries.size - 1)
+      })
+  }
+
   proposal = try proposal_at_stake(journal, try journal.entries.last())
   if decision_before(journal, proposal, journal.entries.size - 1) is none { return none }
   if standing_decision(journal, proposal) is none { proposal } else { none }
@@ -53,6 +119,8 @@ pub fn newly_lapsed(journal: Journal) -> ProposalNumber? {
 
 // The decision that stood when the journal had only this many entries.
 fn decision_before(journal: Journal, proposal: ProposalNumber, size: Size) -> EntryId? {
+  claim every id: EntryId { (result == id) == stands_until(journal, proposal, id, size) }
+
   last = try journal.entries[..size].find_last_where(
     entry => proposal_at_stake(journal, entry) == proposal
   )

@@ -108,6 +108,13 @@ pub fn standing(journal: Journal) -> Text {
 }
 
 fn decided_proposal(journal: Journal, wording: EntryId) -> Text {
+  // A decision never passes for the voices' yes.
+  claim if every voice in 0..journal.voices.size { has_accepted(journal, voice, wording) } {
+    result == "{speech(journal, wording)}  It is agreed.\n"
+  } else {
+    result.starts_with("{speech(journal, wording)}  It isn't agreed: ")
+  }
+
   names = proposals.without_yes(journal, wording).map(voice => journal.voices[voice])
   verdict: Text = if names.is_empty() {
     "It is agreed."
