@@ -1,5 +1,5 @@
 // Chooses the journal's next question.
-import ./due { is_due, is_next, is_next_in, stage, Stage }
+import ./due { is_due, is_next, is_next_in, is_owed_last_word, stage, Stage }
 import ./journal { EntryId, Journal, VoiceId }
 import ./objections { nobody_has_answered }
 import ./pairings { Pairing }
@@ -64,6 +64,11 @@ pub fn next_turn(journal: Journal, quiet_voices: Size = 0) -> Turn? {
   // The floor doesn't open, and the session doesn't end, while any voice has a line to hear.
   claim if result is none | some(:floor(_)) {
     every pairing: Pairing { not is_due(journal, pairing) }
+  }
+
+  // Nor while an objector is owed the last word on a decision.
+  claim if result is none | some(:floor(_)) {
+    every id in 0..journal.entries.size { not is_owed_last_word(journal, id) }
   }
 
   if objections.oldest_unanswered(journal) is some(objection) {
@@ -147,6 +152,9 @@ fn objection_for_its_target(journal: Journal) -> Turn? {
 // so that an argument unwinds from its end back to where it began.
 fn dispute_to_reconsider(journal: Journal) -> Turn? {
   claim result is none | some(:reconsider(_))
+  claim every owed in 0..journal.entries.size {
+    if is_owed_last_word(journal, owed) { result is some(:reconsider(id)) and id >= owed }
+  }
 
   decision = rulings.latest_decision(journal)
   for id in reverse 0..journal.entries.size {

@@ -2,10 +2,10 @@
 // is only for the agenda's claims. It calls none of the agenda's code, so one slip can't change
 // both.
 import ./journal { Journal }
-import ./objections { nobody_has_answered, was_withdrawn }
+import ./objections { nobody_has_answered, still_divides, was_withdrawn }
 import ./pairings { Pairing, times_replied }
 import ./proposals { is_latest_wording }
-import ./rulings { lies_aside }
+import ./rulings { lies_aside, still_stands }
 
 pub spec fn is_due(journal: Journal, pairing: Pairing) -> Bool {
   Pairing { listener, line } = pairing
@@ -70,6 +70,15 @@ pub spec fn is_next(journal: Journal, chosen: Pairing) -> Bool {
   is_next_in(journal, stage(journal, chosen.line), chosen) and every other: Pairing {
     if is_due(journal, other) {
       Int(stage(journal, chosen.line)) <= Int(stage(journal, other.line))
+    }
+  }
+}
+
+// The objection remains, and its voice hasn't stood by it since some decision that stands.
+pub spec fn is_owed_last_word(journal: Journal, objection: Int) -> Bool {
+  still_divides(journal, objection) and any decision in 0..journal.entries.size {
+    still_stands(journal, decision) and every later, entry in journal.entries {
+      not (later > decision and entry.act is :response(to, :stand) and to == objection)
     }
   }
 }

@@ -1,13 +1,13 @@
 // Applies the writer's moves to the journal. The writer never names a voice: a move belongs to the
 // voice whose turn it is, and a ruling to none.
 import ./agenda { attends_to, Turn }
-import ./due { is_due, is_next }
+import ./due { is_due, is_next, is_owed_last_word }
 import ./journal { Act, Entry, EntryId, Journal, ProposalNumber, Response, Ruling, VoiceId }
 import ./moves { Move }
-import ./objections { nobody_has_answered }
+import ./objections { nobody_has_answered, still_divides }
 import ./pairings { Pairing }
-import ./proposals { is_latest_wording }
-import ./rulings
+import ./proposals { has_accepted, is_latest_wording, still_objects }
+import ./rulings { is_decided, lies_aside }
 
 pub table Problem  | message: Str {
   out_of_turn      | "That isn't one of this turn's choices."
@@ -41,6 +41,11 @@ pub fn Session.turn(self) -> Turn? {
   claim if result is some(:reply(chosen)) { is_next(@journal, chosen) }
   claim if result is none | some(:floor(_)) {
     every pairing: Pairing { not is_due(@journal, pairing) }
+  }
+
+  // Nor is the last word that an objector is owed after a decision.
+  claim if result is none | some(:floor(_)) {
+    every id in 0..@journal.entries.size { not is_owed_last_word(@journal, id) }
   }
 
   agenda.next_turn(@journal, @quiet_voices)
@@ -95,12 +100,57 @@ pub fn Session.play(edit self, move: Move) -> EntryId? {
 
 // Records the writer's own line, whoever's turn it is.
 pub fn Session.rule(edit self, ruling: Ruling, proposal: ProposalNumber) {
+  claim succeeds == may_rule(old @journal, ruling, proposal)
+  claim if fails { identical(self, old self) }
+  claim @journal.question == old @journal.question and @journal.voices == old @journal.voices
+
+  // It adds one line, which is no voice's, and takes effect at once.
+  spec size = old @journal.entries.size
+  claim if succeeds {
+    @journal.entries == old @journal.entries + [@journal.entries[size]]
+      and @journal.entries[size] is Entry { voice: none, act: :ruling(wording, made) }
+      and made == ruling
+      and is_latest_wording(@journal, proposal, wording)
+      and is_decided(@journal, proposal) == (ruling is :decide)
+      and lies_aside(@journal, wording) == (ruling is :drop)
+  }
+
+  // It never gets past a voice that's waiting for an answer.
+  claim if objections.oldest_unanswered(old @journal) is not none { fails }
+
+  // It gives no voice a yes, and takes away neither a yes nor an objection.
+  claim every voice in 0..@journal.voices.size {
+    every line in 0..size {
+      has_accepted(@journal, voice, line) == has_accepted(old @journal, voice, line)
+        and every id in 0..size {
+          still_objects(@journal, voice, line, id) == still_objects(old @journal, voice, line, id)
+        }
+    }
+  }
+
+  claim every id in 0..size {
+    still_divides(@journal, id) == still_divides(old @journal, id)
+  }
+
   wording = wording_of(@journal, proposal)
   if refusal(@journal, ruling, proposal, wording) is some(reason) { fail reason }
 
   entry = Entry { voice: none, act: :ruling(wording, ruling) }
   @journal.record(entry) catch _ { panic("a ruling that isn't refused fits") }
   @quiet_voices = 0
+}
+
+// None of the refusals in NOTES.md applies.
+spec fn may_rule(journal: Journal, ruling: Ruling, proposal: Int) -> Bool {
+  any wording in 0..journal.entries.size {
+    is_latest_wording(journal, proposal, wording)
+      and not lies_aside(journal, wording)
+      and every id in 0..journal.entries.size { not nobody_has_answered(journal, id) }
+      and if ruling is :decide {
+        not is_decided(journal, proposal)
+          and every voice in 0..journal.voices.size { due.has_settled(journal, voice, wording) }
+      }
+  }
 }
 
 fn refusal(
