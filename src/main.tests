@@ -341,6 +341,7 @@ test "a file that isn't a sound journal is left alone" with scenarios {
       "My diary",
       sound[..sound.size / 2],
       sound.replace(`"voice": 1`, `"voice": 2`),
+      sound.replace(`"voice": 1,`, ""),
       sound.replace("Stay.", `\u001b[2J`),
       sound.replace("Restless", "CAUTIOUS"),
       sound.replace(`"question"`, `"note": "Saving would erase this.", "question"`),
