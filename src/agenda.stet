@@ -172,6 +172,7 @@ fn dispute_to_reconsider(journal: Journal) -> Turn? {
 fn wording_to_weigh(journal: Journal) -> Turn? {
   claim serves(journal, :wording, result)
 
+  aside = rulings.set_aside(journal)
   for done, (_, wording) in proposals.all(journal) {
     invariant every other: Pairing {
       if is_due(journal, other) and journal.entries[other.line].act is :wording(proposal, _) {
@@ -179,7 +180,7 @@ fn wording_to_weigh(journal: Journal) -> Turn? {
       }
     }
 
-    if rulings.is_set_aside(journal, wording) { continue }
+    if aside.has(wording) { continue }
     others =
       pairings.for_line(journal, wording).filter(pairing => is_due_to_weigh(journal, pairing))
     if reply_turn(journal, others) is some(turn) { return turn }

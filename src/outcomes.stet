@@ -11,6 +11,7 @@ pub type Part = agreed | open | set_aside
 pub fn wordings(journal: Journal, wanted: Part) -> List<EntryId> {
   claim every id: EntryId { result.has(id) == is_proposal(journal, id, wanted) }
 
+  aside = rulings.set_aside(journal)
   var found = List<EntryId>()
   for done, (proposal, wording) in proposals.all(journal) {
     invariant every id: EntryId {
@@ -20,15 +21,13 @@ pub fn wordings(journal: Journal, wanted: Part) -> List<EntryId> {
           and number <= done)
     }
 
-    belongs_in: Part = if rulings.is_set_aside(journal, wording) {
-      :set_aside
-    } else if proposals.is_agreed(journal, proposal) {
-      :agreed
-    } else {
-      :open
+    belongs = match wanted {
+      :agreed => not aside.has(wording) and proposals.is_agreed(journal, proposal)
+      :open => not aside.has(wording) and not proposals.is_agreed(journal, proposal)
+      :set_aside => aside.has(wording)
     }
 
-    if belongs_in == wanted { found.push(wording) }
+    if belongs { found.push(wording) }
   }
 
   found

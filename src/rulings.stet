@@ -6,20 +6,38 @@ import ./proposals { is_latest_wording }
 // The writer set this wording aside, and it hasn't been taken up since. A session only takes it up
 // by a revisit, but in a file that was edited by hand a later ruling may too.
 pub spec fn lies_aside(journal: Journal, wording: Int) -> Bool {
+  lies_aside_at(journal, wording, journal.entries.size)
+}
+
+spec fn lies_aside_at(journal: Journal, wording: Int, end: Int) -> Bool {
   any id, entry in journal.entries {
-    entry.act is :ruling(on, :drop) and on == wording and every later, next in journal.entries {
-      not (later > id and next.act is :response(to, :revisit) | :ruling(to, _) and to == wording)
-    }
+    id < end
+      and entry.act is :ruling(on, :drop)
+      and on == wording
+      and every later, next in journal.entries {
+        not (id < later < end
+          and next.act is :response(to, :revisit) | :ruling(to, _)
+          and to == wording)
+      }
   }
 }
 
-pub fn is_set_aside(journal: Journal, wording: EntryId) -> Bool {
-  claim result == lies_aside(journal, wording)
+// The wordings that are set aside. They're found in one pass, since every turn needs them all.
+pub fn set_aside(journal: Journal) -> Set<EntryId> {
+  claim every wording: EntryId { result.has(wording) == lies_aside(journal, wording) }
 
-  last = journal.entries.find_last_where(
-    entry => entry.act is :ruling(to, _) | :response(to, :revisit) and to == wording
-  ) else return false
-  journal.entries[last].act is :ruling(_, :drop)
+  var found = Set<EntryId>()
+  for id, entry in journal.entries {
+    invariant every wording: EntryId { found.has(wording) == lies_aside_at(journal, wording, id) }
+
+    match entry.act {
+      :ruling(on, :drop) => found.add(on)
+      :ruling(to, :decide) | :response(to, :revisit) => _ = found.swap_remove(to)
+      :statement(_) | :wording(_, _) | :response(_, _) => {}
+    }
+  }
+
+  found
 }
 
 // The entry is the writer's decision on the proposal. Up to `end`, the proposal hasn't been
@@ -82,9 +100,9 @@ pub fn standing_decision(journal: Journal, proposal: ProposalNumber) -> EntryId?
 
 // Says whether some proposal is neither decided nor set aside.
 pub fn has_proposal_left(journal: Journal) -> Bool {
+  aside = set_aside(journal)
   proposals.all(journal).any(
-    ((proposal, wording)) => standing_decision(journal, proposal) is none
-      and not is_set_aside(journal, wording)
+    ((proposal, wording)) => standing_decision(journal, proposal) is none and not aside.has(wording)
   )
 }
 
@@ -131,11 +149,9 @@ fn decision_before(journal: Journal, proposal: ProposalNumber, size: Size) -> En
 fn proposal_at_stake(journal: Journal, entry: Entry) -> ProposalNumber? {
   match entry.act {
     :wording(proposal, _) => proposal
-    :response(to, :object(_) | :condition(_)) | :ruling(to, _) => if journal.entries[to].act
-        is :wording(proposal, _) {
+    :response(to, :object(_) | :condition(_)) | :ruling(to, _) => {
+      :wording(proposal, _) = journal.entries[to].act else return none
       proposal
-    } else {
-      none
     }
     :response(_, _) | :statement(_) => none
   }

@@ -159,7 +159,7 @@ fn refusal(
   proposal: ProposalNumber,
   wording: EntryId,
 ) -> Refusal? {
-  if rulings.is_set_aside(journal, wording) { return :set_aside(proposal) }
+  if rulings.set_aside(journal).has(wording) { return :set_aside(proposal) }
   if ruling is :decide and rulings.standing_decision(journal, proposal) is not none {
     return :already_decided(proposal)
   }
