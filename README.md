@@ -71,7 +71,7 @@ The proofs are about calls that return. That none crashes is only tested.
 
 - **No words are put in a voice's mouth.** A move is recorded for the voice whose turn it is, with
   that move's words and no others. A reply is the one that was given, to the line that was asked
-  about. A quoted line begins with its own voice's name, and ends with its words, or with its
+  about. A voice's quoted line begins with its own name, and ends with its words, or with its
   heading if it has none. Reading a typed line as a move, including refusing `agree if …`, and the
   rest of a heading, such as "agrees with", are only tested.
 - **A proposal is agreed exactly when every voice has accepted its current wording,** and hasn't
@@ -90,11 +90,27 @@ The proofs are about calls that return. That none crashes is only tested.
   src/due.stet says what's due. Ties, the openings, when an answered objector is asked whether it
   stands, and who gets the floor are only tested.
 - **The script has every entry,** and says that it stops early if an opening or an answer is owed
-  next. The proposals that are picked as agreed, and the proposals and objections that are picked
-  as remaining, are exactly the right ones. The order of the entries, and writing what was picked
-  under its heading, are only tested.
+  next. The proposals that are picked as decided, agreed or set aside, and the proposals and
+  objections that are picked as remaining, are exactly the right ones. The order of the entries and
+  the proposals, and writing what was picked under its heading, are only tested.
 - **A move is refused only if it doesn't suit the turn,** names no proposal, or rewords one to what
   it already says. A refused move changes nothing, and no move changes or removes an earlier entry.
+- **A decision stands only on a proposal's current wording,** which every voice was asked about
+  before you decided, and which none has objected to since. It stands until the proposal is
+  reworded or set aside, or gets an objection or a condition, and is found to have lapsed exactly
+  then. Printing that news is only tested.
+- **Your line is no voice's, and isn't a yes.** `/decide` and `/drop` each add one line, which has no
+  voice, is shown as "(You …)", and adds or takes away no voice's yes or objection. A decision's
+  wording is followed by "It is agreed." exactly when every voice has accepted it. Listing the names
+  of those that haven't is only tested.
+- **Neither command gets past a voice that's waiting.** Each is refused exactly when there's no such
+  proposal, it's set aside or an objection has no answer, and `/decide` also when its decision stands
+  or a voice is still to be asked. A refusal changes nothing. Reading the number, and which reason
+  and voice are given, are only tested.
+- **A wording that's set aside is put to no voice,** until it's brought back.
+- **No last word is skipped.** The floor doesn't open, and the session doesn't end by itself, while
+  a voice has a remaining objection, other than to a proposal, that it hasn't stood by since the
+  latest decision that stands. When it's asked, and in what words, are only tested.
 
 ## What's only tested
 - Each turn, what the prompts and the news say about the voices, and the script, in generated
@@ -110,4 +126,5 @@ The proofs are about calls that return. That none crashes is only tested.
 ## What's checked as it runs
 - That a file is a sound journal, each time it's opened, and that nothing else has changed it, at
   each save.
-- That each new entry fits the conversation before it.
+- That each new entry fits the conversation before it. That includes a decision's being on a current
+  wording that every voice was asked about.
