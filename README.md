@@ -107,7 +107,7 @@ The proofs are about calls that return. That none crashes is only tested.
   proposal, it's set aside or an objection has no answer, and `/decide` also when its decision stands
   or a voice is still to be asked. A refusal changes nothing. Reading the number, and which reason
   and voice are given, are only tested.
-- **A wording that's set aside is put to no voice,** until it's brought back.
+- **No voice is asked to reply to a wording that's set aside,** until it's brought back.
 - **No last word is skipped.** The floor doesn't open, and the session doesn't end by itself, while
   a voice has a remaining objection, other than to a proposal, that it hasn't stood by since the
   latest decision that stands. When it's asked, and in what words, are only tested.

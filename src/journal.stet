@@ -181,6 +181,8 @@ pub fn Journal.voice_of(self, line: EntryId) -> VoiceId {
 }
 
 pub fn Journal.proposal_of(self, wording: EntryId) -> ProposalNumber {
+  claim @entries[wording].act is :wording(number, _) and number == result
+
   :wording(proposal, _) = @entries[wording].act else panic("only a wording has a proposal")
   proposal
 }
