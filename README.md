@@ -47,11 +47,11 @@ The session ends when everything has been heard and each voice in a row has noth
     END
 
 Two things to watch for:
-- **`agree` with words is a yes, whatever the words say.** Only a few openings, such as `agree if …`,
-  are refused. So `agree once we've saved` and `agree to disagree` can make a proposal agreed, or
-  settle an objection. If it's a condition, begin with `condition`.
-- **Ctrl-C prints no script.** A FILE has every entry by then, but a session with none is lost. Leave
-  by `/end`.
+- **`agree` with words is a yes, whatever the words say.** Only a few openings, such as
+  `agree if …`, are refused. So `agree once we've saved` and `agree to disagree` can make a proposal
+  agreed, or settle an objection. If it's a condition, begin with `condition`.
+- **Ctrl-C prints no script.** A FILE has every entry by then, but a session with none is lost.
+  Leave by `/end`.
 
 ## Closing the decision
 `/decide N` records that you've chosen proposal N, whether or not your voices agree on it, and
@@ -59,8 +59,8 @@ Two things to watch for:
 `[12] (You decide on proposal 2 [9].)`. Neither is allowed while an objection has no answer, and you
 can't decide until every voice has been asked about the wording.
 
-- **A decision** changes no voice's position. The script lists it under DECIDED, with the voices that
-  haven't said yes. A voice with a remaining objection to anything but a proposal is then asked
+- **A decision** changes no voice's position. The script lists it under DECIDED, with the voices
+  that haven't said yes. A voice with a remaining objection to anything but a proposal is then asked
   whether that still stands. The decision lapses if its proposal is reworded or set aside, or gets a
   new objection or condition.
 - **A proposal that's set aside** is no longer put to any voice, and moves to SET ASIDE with each
@@ -99,14 +99,14 @@ The proofs are about calls that return. That none crashes is only tested.
   before you decided, and which none has objected to since. It stands until the proposal is
   reworded or set aside, or gets an objection or a condition, and is found to have lapsed exactly
   then. Printing that news is only tested.
-- **Your line is no voice's, and isn't a yes.** `/decide` and `/drop` each add one line, which has no
-  voice, is shown as "(You …)", and adds or takes away no voice's yes or objection. A decision's
+- **Your line is no voice's, and isn't a yes.** `/decide` and `/drop` each add one line, which has
+  no voice, is shown as "(You …)", and adds or takes away no voice's yes or objection. A decision's
   wording is followed by "It is agreed." exactly when every voice has accepted it. Listing the names
   of those that haven't is only tested.
 - **Neither command gets past a voice that's waiting.** Each is refused exactly when there's no such
-  proposal, it's set aside or an objection has no answer, and `/decide` also when its decision stands
-  or a voice is still to be asked. A refusal changes nothing. Reading the number, and which reason
-  and voice are given, are only tested.
+  proposal, it's set aside or an objection has no answer, and `/decide` also when its decision
+  stands or a voice is still to be asked. A refusal changes nothing. Reading the number, and which
+  reason and voice are given, are only tested.
 - **No voice is asked to reply to a wording that's set aside,** until it's brought back.
 - **No last word is skipped.** The floor doesn't open, and the session doesn't end by itself, while
   a voice has a remaining objection, other than to a proposal, that it hasn't stood by since the
