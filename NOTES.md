@@ -1,10 +1,15 @@
 # Notes
 
 ## Open questions about the spec
-- **Does a voice still hear an objection to a proposal that's set aside?** We say yes. If only a
-  third voice had answered it, it still goes once to the voice that it was aimed at, with the
-  wording above it, since that asks about the objection and not about the proposal. The alternative
-  is to hold it back until the proposal returns.
+- **Does a decision outlast a `/join`?** We say no. The ticket calls joining only an arrival, but
+  the newcomer wasn't asked before the decision, and rule 7 says that every voice was. So each
+  decision that stands lapses, and can be made again once the newcomer has been asked. The
+  alternative is to have rule 7 count only the voices that were there at the time.
+- **Does a newcomer's opening come before an unanswered objection?** We say no. The ticket has it
+  come straight away, but that would pass over the objector, against rule 3. So the voice joins at
+  once, and opens when no objection is waiting. Until then it can be asked to answer one, like any
+  other voice, and if it uses `say` on that turn, that line is its opening. The alternative is to
+  make an exception to rule 3.
 
 ## Rules that must always hold
 1. The journal never puts words in my voices' mouths. Whatever it shows as a voice's words, I typed
@@ -20,11 +25,21 @@
 8. My decision is never shown as a voice's words or as its yes, and hides no objection.
 9. Neither `/decide` nor `/drop` gets past a voice that's waiting for an answer, and nothing that I
    set aside is lost.
+10. When a voice joins, every earlier line keeps its number, its voice and its words.
+11. No two voices share a name.
+12. A journal that's picked up again has every voice that joined, and no line in a voice's name from
+    before it joined.
 
 ## Other rules
-- There are at least two voices, and they're fixed once the openings begin. Names that differ only
-  in case are the same name. A voice can't pass on its opening: whatever it types there, even
-  `pass`, is its opening line.
+- There are at least two voices. More can join once the openings begin, and none leaves. Names that
+  differ only in case are the same name. A voice can't pass on its opening: whatever it types there,
+  even `pass`, is its opening line.
+- `/join NAME` adds a voice, which counts as named last. NAME is the rest of the line. It's refused,
+  and nothing is recorded, if it's missing or taken, or if it begins with `/`, as no name in the
+  setup can.
+- A newcomer hears the others' statements, and is asked about each proposal that isn't set aside, so
+  one that was agreed is open until it says yes. The other voices keep their positions, and aren't
+  asked again what they've answered.
 - Leaving before the empty line after the names saves and prints nothing.
 - The journal asks in this order: an unanswered objection, oldest first; a missing opening; an
   objection that the voice it was aimed at hasn't heard; whether an objection still stands, after an
@@ -51,17 +66,20 @@
   is refused too. A condition that's worded any other way is recorded as the `agree` that was typed.
 - Wherever the journal says that a voice can live with a proposal, it quotes any words that came
   with that voice's latest `agree`.
-- `/decide N` and `/drop N` each add a numbered line that's the writer's, and that nobody replies
-  to. The next turn is chosen afresh, and the floor's round restarts after the last voice that
-  wrote. The floor's prompt offers both while some proposal is neither decided nor set aside.
+- `/decide N`, `/drop N` and `/join NAME` each add a numbered line that's the writer's, and that
+  nobody replies to. The next turn is chosen afresh, and the floor's round restarts after the last
+  voice that wrote. The floor's prompt offers the first two while some proposal is neither decided
+  nor set aside.
 - The writer may decide on several proposals, agreed or not, and no voice's position changes. A
-  decision lapses when its proposal is reworded or set aside, or gets a new objection or condition.
-  The journal says so, and only another `/decide` restores it.
+  decision lapses when its proposal is reworded or set aside, or gets a new objection or condition,
+  or when a voice joins. The journal says so of each, in proposal order, and only another `/decide`
+  restores it.
 - Each remaining objection, other than one to a proposal, goes back to its voice, unless that voice
   has stood by it since the latest decision that stands. If it's asked only because of that
   decision, the decided wording is replayed too, with its own question.
 - No voice is asked about a proposal that's set aside. It keeps its number and every voice's
-  position, and any voice brings it back by `reword` or `revisit`.
+  position, and any voice brings it back by `reword` or `revisit`. An objection to it still reaches
+  the voice that it was aimed at.
 - A refused `/decide` or `/drop` records nothing, and gives the first of these that applies:
   1. The number is missing or isn't 1 or more, words follow it, or there's no such proposal.
   2. The proposal is set aside or, for `/decide`, its decision already stands.
@@ -80,6 +98,7 @@
   words are lost, and exits with 1. A file that isn't a sound journal, even an empty one, is left
   alone, and the exit code is 1.
 - A file isn't sound if it has a decision or a setting aside in a voice's name or on an old wording,
-  or a decision on a wording that some voice hadn't been asked about.
+  or a decision on a wording that some voice that was there hadn't been asked about. Nor is it if a
+  voice joins under a name that's taken, is brought in by a voice, or has a line before it joins.
 - A journal's length has no limit, but a turn's time grows with its square: about 0.01 s at 2,000
   entries, 0.1 s at 8,000 and 2 s at 32,000.
