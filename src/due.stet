@@ -24,7 +24,7 @@ pub spec fn is_due(journal: Journal, pairing: Pairing) -> Bool {
           and not has_responded(journal, listener, line)
           and not was_withdrawn(journal, line)
       }
-    :response(_, _) | :ruling(_, _) => false
+    :response(_, _) | :ruling(_, _) | :arrival(_) => false
   }
 }
 
@@ -36,7 +36,7 @@ pub spec fn stage(journal: Journal, line: Int) -> Stage {
   match entry.act {
     :response(_, _) => if nobody_has_answered(journal, line) { :unanswered } else { :objection }
     :wording(_, _) => :wording
-    :statement(_) | :ruling(_, _) => :statement
+    :statement(_) | :ruling(_, _) | :arrival(_) => :statement
   }
 }
 

@@ -8,7 +8,7 @@ pub type VoiceId = Size  // A position in Journal.voices.
 pub type EntryId = Size  // A position in Journal.entries.
 pub type ProposalNumber = Int where it >= 1
 
-// A ruling is the writer's own, so it has no voice. Every other entry has one.
+// A ruling or an arrival is the writer's own, so it has no voice. Every other entry has one.
 pub data Entry { voice: VoiceId?, act: Act }
 
 pub type Act =
@@ -16,6 +16,7 @@ pub type Act =
   | wording(proposal: ProposalNumber, words: Words)  // A new proposal, or an edit of one.
   | response(to: EntryId, response: Response)
   | ruling(on: EntryId, ruling: Ruling)  // On a proposal's current wording.
+  | arrival(name: Words)                 // The writer brings in another voice.
 
 // The writer decides on a proposal, or sets it aside.
 pub type Ruling = decide | drop
@@ -54,18 +55,18 @@ pub fn Entry.words(self) -> Str? {
   match @act {
     :statement(words) | :wording(_, words) => words
     :response(_, response) => response.words()
-    :ruling(_, _) => none
+    :ruling(_, _) | :arrival(_) => none
   }
 }
 
 pub type Journal {
   pub readonly question: Words,
-  pub readonly voices: List<Words>,
+  pub readonly voices: List<Words>,  // Those from the setup, and then each that joined.
   pub readonly entries: List<Entry> = [],
 }
   claim @voices.size >= 2
   claim every entry in @entries {
-    (entry.voice is none) == (entry.act is :ruling(_, _))
+    (entry.voice is none) == (entry.act is :ruling(_, _) | :arrival(_))
       and if entry.voice is some(voice) { voice < @voices.size }
   }
 
@@ -91,17 +92,20 @@ pub type Journal {
     }
   }
 
-  // Every voice was asked about a wording before the writer decided on it.
+  // Every voice that was there was asked about a wording before the writer decided on it.
   claim every id, entry in @entries {
     if entry.act is :ruling(on, :decide) {
-      every voice in 0..@voices.size { was_asked_before(@entries, voice, on, id) }
+      every voice, name in @voices {
+        was_asked_before(@entries, voice, on, id) or joined_after(@entries, name, id)
+      }
     }
   }
 
   // Nothing that has been recorded is ever changed or removed.
   claim every method {
     @question == old @question
-      and @voices == old @voices
+      and @voices.size >= old @voices.size
+      and @voices[..old @voices.size] == old @voices
       and @entries.size >= old @entries.size
       and @entries[..old @entries.size] == old @entries
   }
@@ -112,6 +116,12 @@ pub spec fn was_asked_before(entries: [Entry], voice: Int, wording: Int, end: In
       and entry.voice == voice
       and entry.act is :response(to, :agree(_) | :object(_) | :condition(_) | :pass)
       and to == wording
+  }
+}
+
+spec fn joined_after(entries: [Entry], name: Str, line: Int) -> Bool {
+  any id, entry in entries {
+    id > line and entry.act is :arrival(joined) and joined == name
   }
 }
 
@@ -133,17 +143,23 @@ pub fn Journal.record(edit self, take entry: Entry) {
   claim @entries == if succeeds { old @entries + [old entry] } else { old @entries }
 
   if not @fits(entry) { fail Problem.entry_misfits }
+  if entry.act is :arrival(name) { @voices.push(name) }
   @entries.push(entry)
 }
 
 fn Journal.fits(self, entry: Entry) -> Bool {
-  voice = entry.voice else return entry.act is :ruling(on, ruling) and @may_rule(on, ruling)
+  voice = entry.voice else return match entry.act {
+    :ruling(on, ruling) => @may_rule(on, ruling)
+    :arrival(name) => not is_name_taken(@voices, name)
+    :statement(_) | :wording(_, _) | :response(_, _) => false
+  }
+
   if voice >= @voices.size { return false }
   match entry.act {
     :statement(_) => true
     :wording(proposal, _) => proposal - 1 <= @proposal_count()
     :response(to, response) => @entries.get(to) is some(line) and may_respond(voice, response, line)
-    :ruling(_, _) => false
+    :ruling(_, _) | :arrival(_) => false
   }
 }
 
@@ -176,8 +192,13 @@ fn may_respond(voice: VoiceId, response: Response, line: Entry) -> Bool {
   }
 }
 
+// The voices that were named in the setup.
+pub fn Journal.first_voices(self) -> [Words] {
+  @voices[..@voices.size - @entries.count(entry => entry.act is :arrival(_))]
+}
+
 pub fn Journal.voice_of(self, line: EntryId) -> VoiceId {
-  @entries[line].voice else panic("nobody is asked about a ruling")
+  @entries[line].voice else panic("nobody is asked about the writer's line")
 }
 
 pub fn Journal.proposal_of(self, wording: EntryId) -> ProposalNumber {

@@ -1,5 +1,6 @@
 import ./samples {
-  agrees, cautious, decides, drops, journal_of, objects, proposes, responds, restless, says, tender,
+  afraid, agrees, brings_in, cautious, decides, drops, journal_of, objects, proposes, responds,
+  restless, says, tender,
 }
 
 test "a journal needs two voices with different names" {
@@ -55,4 +56,27 @@ test "a decision doesn't fit until every voice has been asked about the wording"
   journal.record(responds(cautious, 0, :pass))
   journal.record(decides(0))
   expect journal.entries.last() == decides(0)
+}
+
+test "a voice that joins is named last, and has no line until then" {
+  var journal = journal_of([says(cautious, "Stay.")])
+  expect journal.record(says(afraid, "Help.")) fails :entry_misfits
+
+  for entry in [brings_in("Afraid"), says(afraid, "Help.")] { journal.record(entry) }
+  expect journal.voices == ["Cautious", "Restless", "Tender", "Afraid"]
+  expect journal.first_voices() == ["Cautious", "Restless", "Tender"]
+  expect journal.entries == [says(cautious, "Stay."), brings_in("Afraid"), says(afraid, "Help.")]
+}
+
+test "an arrival is no voice's, needs a free name, and takes no reply" {
+  var journal = journal_of([brings_in("Émile")])
+  before = copy journal
+  misfit = each(
+    Entry { voice: cautious, act: :arrival("Afraid") },
+    brings_in(each("Tender", "TENDER", "éMILE", "E\u{301}mile")),
+    responds(tender, 0, each(:agree(none), :object("No."), :pass, :stand, :withdraw, :revisit)),
+    drops(0),
+  )
+  expect journal.record(misfit) fails :entry_misfits
+  expect journal == before
 }

@@ -44,7 +44,7 @@ pub fn for_turn(journal: Journal, turn: Turn) -> Text {
       :statement(_) => hear_statement(journal, pairing)
       :wording(proposal, _) => weigh_wording(journal, pairing, proposal)
       :response(to, _) => hear_objection(journal, pairing, to)
-      :ruling(_, _) => panic("nobody is asked about a ruling")
+      :ruling(_, _) | :arrival(_) => panic("nobody is asked about the writer's line")
     }
     :reconsider(objection) => reconsider_objection(journal, objection)
     :floor(_) => {
@@ -163,6 +163,7 @@ pub fn news(journal: Journal) -> Text? {
       :wording(_, _) => told.starts_with("Nobody has accepted")
       :ruling(on, :decide) => told == "You've decided on proposal {journal.proposal_of(on)}."
       :ruling(on, :drop) => told.starts_with("Proposal {journal.proposal_of(on)} is set aside")
+      :arrival(name) => told == "{name} has joined."
       :statement(_) | :response(_, _) => false
     }
   }
@@ -178,6 +179,7 @@ pub fn news(journal: Journal) -> Text? {
     }
     :ruling(on, :decide) => "You've decided on proposal {journal.proposal_of(on)}."
     :ruling(on, :drop) => "Proposal {journal.proposal_of(on)} is set aside. To bring it back, a voice can reword or revisit it."
+    :arrival(name) => "{name} has joined."
   }
 }
 

@@ -33,7 +33,7 @@ pub fn set_aside(journal: Journal) -> Set<EntryId> {
     match entry.act {
       :ruling(on, :drop) => found.add(on)
       :ruling(to, :decide) | :response(to, :revisit) => _ = found.swap_remove(to)
-      :statement(_) | :wording(_, _) | :response(_, _) => {}
+      :statement(_) | :wording(_, _) | :response(_, _) | :arrival(_) => {}
     }
   }
 
@@ -153,6 +153,6 @@ fn proposal_at_stake(journal: Journal, entry: Entry) -> ProposalNumber? {
       :wording(proposal, _) = journal.entries[to].act else return none
       proposal
     }
-    :response(_, _) | :statement(_) => none
+    :response(_, _) | :statement(_) | :arrival(_) => none
   }
 }

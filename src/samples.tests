@@ -5,6 +5,7 @@ import ./words { Words }
 pub const cautious: VoiceId = 0
 pub const restless: VoiceId = 1
 pub const tender: VoiceId = 2
+pub const afraid: VoiceId = 3  // Once it has joined.
 
 pub fn journal_of(entries: [Entry]) -> Journal {
   var journal = Journal("Should I move?", ["Cautious", "Restless", "Tender"])
@@ -31,3 +32,5 @@ pub fn objects(voice: VoiceId, to: EntryId, take words: Words = "No.") -> Entry 
 pub fn decides(wording: EntryId) -> Entry { Entry { voice: none, act: :ruling(wording, :decide) } }
 
 pub fn drops(wording: EntryId) -> Entry { Entry { voice: none, act: :ruling(wording, :drop) } }
+
+pub fn brings_in(take name: Words) -> Entry { Entry { voice: none, act: :arrival(name) } }

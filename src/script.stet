@@ -43,11 +43,12 @@ pub fn speech(journal: Journal, id: EntryId) -> Text {
       result.ends_with(":\n  | {words}\n")
     :response(to, _) => result.ends_with(" [{to + 1}].\n")
 
-    // The writer's own line names no voice, and quotes no words.
+    // The writer's own line is in no voice's name, and quotes no words.
     :ruling(on, :decide) =>
       result == "[{id + 1}] (You decide on proposal {journal.proposal_of(on)} [{on + 1}].)\n"
     :ruling(on, :drop) =>
       result == "[{id + 1}] (You set aside proposal {journal.proposal_of(on)} [{on + 1}].)\n"
+    :arrival(name) => result == "[{id + 1}] (You bring in {name}.)\n"
   }
 
   entry = journal.entries[id]
@@ -76,6 +77,7 @@ fn stage_direction(journal: Journal, id: EntryId) -> Text {
     }
     :ruling(on, :decide) => "decide on proposal {journal.proposal_of(on)} [{on + 1}]"
     :ruling(on, :drop) => "set aside proposal {journal.proposal_of(on)} [{on + 1}]"
+    :arrival(name) => "bring in {name}"
   }
 }
 

@@ -197,7 +197,7 @@ spec fn is_faithful(journal: Journal, turn: Turn, move: Move, entry: Entry) -> B
       :reconsider(objection) => to == objection
       :opening(_) | :floor(_) => false
     }
-    :ruling(_, _) => false
+    :ruling(_, _) | :arrival(_) => false
   }
 }
 

@@ -5,6 +5,7 @@ import system
 import ./journal { Entry, Journal }
 import ./words { Words }
 
+// `voices` has only those from the setup. One that joined is named by its arrival, in `entries`.
 data Saved { question: Words, voices: List<Words>, entries: List<Entry> }
 
 Saved is Json { is_saved = true }
@@ -43,7 +44,12 @@ pub fn JournalFile.save(edit self, journal: Journal) {
 }
 
 fn encode(journal: Journal) -> List<u8> {
-  saved = Saved { question: journal.question, voices: journal.voices, entries: journal.entries }
+  saved = Saved {
+    question: journal.question,
+    voices: journal.first_voices(),
+    entries: journal.entries,
+  }
+
   concat([json.pretty(json.encode(saved)), "\n"])
 }
 

@@ -3,7 +3,7 @@
 import random
 import ./journal { Response }
 import ./prompts
-import ./samples { decides, drops, journal_of, proposes, responds, says }
+import ./samples { brings_in, decides, drops, journal_of, proposes, responds, says }
 import ./script
 import ./session { Session }
 
@@ -20,8 +20,8 @@ fn any_journal(seed: u32, words: Words) -> Journal {
   ]
   var rng = random.new(seed), journal = journal_of([])
   for _ in 0..rng.below(60) {
-    voice = rng.below(3)
-    entry = match rng.below(12) {
+    voice = rng.below(journal.voices.size)
+    entry = match rng.below(13) {
       0 => says(voice, words)
       1 => proposes(voice, 1 + rng.below(3), words)
       2 => drops(rng.below(journal.entries.size + 1))
@@ -29,9 +29,10 @@ fn any_journal(seed: u32, words: Words) -> Journal {
         // Few wordings are put to every voice by chance, so these passes make a decision fit.
         wording =
           journal.entries.find_last_where(entry => entry.act is :wording(_, _)) else continue
-        for other in 0..3 { journal.record(responds(other, wording, :pass)) }
+        for other in 0..journal.voices.size { journal.record(responds(other, wording, :pass)) }
         decides(wording)
       }
+      4 => brings_in("Late {rng.below(3)}")
       else =>
         responds(voice, rng.below(journal.entries.size + 1), responses[rng.below(responses.size)])
     }
