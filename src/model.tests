@@ -436,14 +436,14 @@ fn Model.follow(edit self, journal: Journal, line: Line) {
   @add(line)
   expect prompts.news(journal) == @news()
 
-  var lapse: Text? = none
+  var lapses = List<Text>()
   for index, did_stand in stood {
     if did_stand and @proposals[index].decision is none {
-      lapse = "Your decision on proposal {index + 1} has lapsed."
+      lapses.push("Your decision on proposal {index + 1} has lapsed.")
     }
   }
 
-  expect prompts.news_of_lapse(journal) == lapse
+  expect prompts.news_of_lapses(journal) == lapses
 }
 
 fn rule(edit session: Session, edit model: Model, verb: Verb, proposal: Int) {

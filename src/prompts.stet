@@ -183,9 +183,9 @@ pub fn news(journal: Journal) -> Text? {
   }
 }
 
-// This follows any other news of the newest entry.
-pub fn news_of_lapse(journal: Journal) -> Text? {
-  "Your decision on proposal {try rulings.newly_lapsed(journal)} has lapsed."
+// These follow any other news of the newest entry.
+pub fn news_of_lapses(journal: Journal) -> List<Text> {
+  rulings.newly_lapsed(journal).map(proposal => "Your decision on proposal {proposal} has lapsed.")
 }
 
 pub fn for_refusal(journal: Journal, refusal: Refusal) -> Text {

@@ -78,12 +78,12 @@ test "each ruling is announced, and so is a decision that lapses" {
   var journal = proposed()
   for voice in 0..3 { journal.record(agrees(voice, 3)) }
   journal.record(decides(3))
-  expect news(journal) == "You've decided on proposal 1." and news_of_lapse(journal) is none
+  expect news(journal) == "You've decided on proposal 1." and news_of_lapses(journal).is_empty()
 
   journal.record(drops(3))
   expect news(journal)
     == "Proposal 1 is set aside. To bring it back, a voice can reword or revisit it."
-  expect news_of_lapse(journal) == "Your decision on proposal 1 has lapsed."
+  expect news_of_lapses(journal) == ["Your decision on proposal 1 has lapsed."]
 }
 
 test "the decided wording is replayed only to an objector that's asked because of it" {

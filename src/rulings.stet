@@ -41,7 +41,7 @@ pub fn set_aside(journal: Journal) -> Set<EntryId> {
 }
 
 // The entry is the writer's decision on the proposal. Up to `end`, the proposal hasn't been
-// reworded, objected to, given a condition or ruled on again.
+// reworded, objected to, given a condition or ruled on again, and no voice has joined.
 pub spec fn stands_until(journal: Journal, proposal: Int, id: Int, end: Int) -> Bool {
   id < end
     and journal.entries.get(id) is some(entry)
@@ -49,7 +49,8 @@ pub spec fn stands_until(journal: Journal, proposal: Int, id: Int, end: Int) -> 
     and is_wording_of(journal, proposal, on)
     and every later, next in journal.entries {
       if id < later < end {
-        not is_wording_of(journal, proposal, later)
+        next.act is not :arrival(_)
+          and not is_wording_of(journal, proposal, later)
           and not (next.act is :response(to, :object(_) | :condition(_)) | :ruling(to, _)
             and is_wording_of(journal, proposal, to))
       }
@@ -121,38 +122,43 @@ pub fn latest_decision(journal: Journal) -> EntryId? {
   none
 }
 
-// The proposal whose decision the newest entry has ended.
-pub fn newly_lapsed(journal: Journal) -> ProposalNumber? {
+// The proposals whose decisions the newest entry has ended, in order.
+pub fn newly_lapsed(journal: Journal) -> List<ProposalNumber> {
   claim every proposal: ProposalNumber {
-    (result == proposal)
+    result.has(proposal)
       == (not is_decided(journal, proposal) and any id in 0..journal.entries.size {
         stands_until(journal, proposal, id, journal.entries.size - 1)
       })
   }
 
-  proposal = try proposal_at_stake(journal, try journal.entries.last())
-  if decision_before(journal, proposal, journal.entries.size - 1) is none { return none }
-  if standing_decision(journal, proposal) is none { proposal } else { none }
+  newest = journal.entries.last() else return []
+  var lapsed = List<ProposalNumber>()
+  for proposal in 1..=journal.proposal_count() {
+    if is_at_stake(journal, proposal, newest)
+        and decision_before(journal, proposal, journal.entries.size - 1) is not none
+        and standing_decision(journal, proposal) is none {
+      lapsed.push(proposal)
+    }
+  }
+
+  lapsed
 }
 
 // The decision that stood when the journal had only this many entries.
 fn decision_before(journal: Journal, proposal: ProposalNumber, size: Size) -> EntryId? {
   claim every id: EntryId { (result == id) == stands_until(journal, proposal, id, size) }
 
-  last = try journal.entries[..size].find_last_where(
-    entry => proposal_at_stake(journal, entry) == proposal
-  )
+  last = try journal.entries[..size].find_last_where(entry => is_at_stake(journal, proposal, entry))
   if journal.entries[last].act is :ruling(_, :decide) { last } else { none }
 }
 
-// The proposal on which this entry makes a decision, or would end one.
-fn proposal_at_stake(journal: Journal, entry: Entry) -> ProposalNumber? {
+// Says whether the entry makes a decision on the proposal, or would end one.
+fn is_at_stake(journal: Journal, proposal: ProposalNumber, entry: Entry) -> Bool {
   match entry.act {
-    :wording(proposal, _) => proposal
-    :response(to, :object(_) | :condition(_)) | :ruling(to, _) => {
-      :wording(proposal, _) = journal.entries[to].act else return none
-      proposal
-    }
-    :response(_, _) | :statement(_) | :arrival(_) => none
+    :wording(number, _) => number == proposal
+    :response(to, :object(_) | :condition(_)) | :ruling(to, _) =>
+      journal.entries[to].act is :wording(number, _) and number == proposal
+    :arrival(_) => true  // The newcomer wasn't asked before the writer decided.
+    :response(_, _) | :statement(_) => false
   }
 }

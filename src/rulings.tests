@@ -1,5 +1,6 @@
 import ./samples {
-  agrees, cautious, decides, drops, journal_of, objects, proposes, responds, restless, says, tender,
+  afraid, agrees, brings_in, cautious, decides, drops, journal_of, objects, proposes, responds,
+  restless, says, tender,
 }
 
 // The writer decides, in entry 6, over Cautious's objection.
@@ -17,7 +18,7 @@ fn decided() -> Journal {
 
 test "a decision lapses at an edit, a new objection or a setting aside, and says so once" {
   var journal = decided()
-  expect standing_decision(journal, 1) == 6 and newly_lapsed(journal) is none
+  expect standing_decision(journal, 1) == 6 and newly_lapsed(journal).is_empty()
 
   journal.record(
     each(
@@ -27,10 +28,10 @@ test "a decision lapses at an edit, a new objection or a setting aside, and says
       drops(0),
     )
   )
-  expect standing_decision(journal, 1) is none and newly_lapsed(journal) == 1
+  expect standing_decision(journal, 1) is none and newly_lapsed(journal) == [1]
 
   journal.record(proposes(tender, 1, "Go."))
-  expect standing_decision(journal, 1) is none and newly_lapsed(journal) is none
+  expect standing_decision(journal, 1) is none and newly_lapsed(journal).is_empty()
 }
 
 test "nothing else ends a decision" {
@@ -47,7 +48,7 @@ test "nothing else ends a decision" {
     drops(14),
   ] {
     journal.record(entry)
-    expect standing_decision(journal, 1) == 6 and newly_lapsed(journal) is none
+    expect standing_decision(journal, 1) == 6 and newly_lapsed(journal).is_empty()
   }
 }
 
@@ -63,4 +64,22 @@ test "only deciding again restores a decision" {
 
   journal.record(decides(0))
   expect standing_decision(journal, 1) == 9
+}
+
+test "every decision lapses when a voice joins, and is made again only once it has been asked" {
+  var journal = decided()
+  for entry in [proposes(tender, 2, "Wait."), proposes(tender, 3, "Tell Mum.")] {
+    journal.record(entry)
+  }
+
+  for voice in 0..3 { journal.record(agrees(voice, 8)) }
+  for entry in [decides(8), brings_in("Afraid")] { journal.record(entry) }
+  expect newly_lapsed(journal) == [1, 3] and latest_decision(journal) is none
+  expect journal.record(decides(8)) fails :entry_misfits
+
+  journal.record(agrees(afraid, 8))
+  expect newly_lapsed(journal).is_empty() and latest_decision(journal) is none
+
+  journal.record(decides(8))
+  expect standing_decision(journal, 3) == 15 and standing_decision(journal, 1) is none
 }
