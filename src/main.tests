@@ -61,7 +61,7 @@ test "commands and lines that can't be used are never recorded" with scenarios {
     expect output.count("Nothing was recorded.") == 4
     expect output.contains("That line isn't UTF-8 text.\n")
     expect output.contains(
-      "The commands are /help, /status, /script, /decide N, /drop N and /end.\n"
+      "The commands are /help, /status, /script, /decide N, /drop N, /join NAME and /end.\n"
     )
     expect not output.contains("[3]")
   })
@@ -138,6 +138,15 @@ test "a ruling is a command even in the setup and at an opening, and /help cover
     expect output.contains("\n  /decide N  ") and output.contains("\n  /drop N  ")
     expect output.contains("Should I move?\nVoices")
       and output.contains("[1] Cautious says:\n  | Stay.")
+  })
+}
+
+test "/join is a command even in the setup, and /help covers it" with scenarios {
+  with_tool(() => {
+    output = output_for("/join Afraid\nGo?\nCautious\n/join Afraid\n/join\nRestless\n\n/help\n")
+    expect output.count("First name the decision and the voices, or /end to leave.\n") == 3
+    expect output.contains("\n  /join NAME  ")
+    expect output.contains("Go?\nVoices: Cautious, Restless\n")
   })
 }
 

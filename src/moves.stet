@@ -1,5 +1,5 @@
-// Reads what the writer types as a voice, or as a ruling. The first word says what kind of move it
-// is, so the journal never has to guess at what the rest means.
+// Reads what the writer types as a voice, or to rule or bring a voice in. The first word says what
+// kind of move it is, so the journal never has to guess at what the rest means.
 import unicode
 import ./journal { ProposalNumber, Response, Ruling }
 import ./words { Words }
@@ -15,6 +15,7 @@ pub table Problem       | message: Str {
   unknown_verb          | "Begin with a word that says what this voice is doing."
   needs_number          | "Give the proposal's number, as in: reword 1 Go in June, or: revisit 1"
   ruling_needs_number   | "Give the proposal's number, as in /decide 1 or /drop 1."
+  needs_name            | "Give the voice's name, as in /join Afraid."
   extra_words           | "That move takes no words, and they'd be lost."
   conditional_agreement | "That sounds like a condition. If it is, begin with: condition"
 }
@@ -70,6 +71,20 @@ pub fn ruled_proposal(line: Str) -> ProposalNumber {
   proposal = proposal_number(number) else fail Problem.ruling_needs_number
   if not extra.is_empty() { fail Problem.extra_words }
   proposal
+}
+
+pub fn is_join(line: Str) -> Bool {
+  (command, _) = split_first_word(line)
+  command.lower_ascii() == "/join"
+}
+
+// The name in a line such as "/join Afraid". As in the setup, a command is never a name.
+pub fn joining_name(line: Str) -> Words {
+  words.refuse_control_characters(line)
+  (_, rest) = split_first_word(line)
+  name = unicode.trim(rest)
+  if name.is_empty() or name.starts_with("/") { fail Problem.needs_name }
+  words.from_typed(name)
 }
 
 fn split_first_word(line: Str) -> (Str, Str) {

@@ -89,3 +89,14 @@ test "a ruling is a slash, its name and a proposal's number" {
   expect ruled_proposal(each("/decide 1 today", "/drop 1 2")) fails Problem.extra_words
   expect ruled_proposal("/drop 1\u{c}") fails words.Problem.control_character
 }
+
+test "a newcomer's name is the rest of the line, and is one that the setup would take" {
+  expect is_join(each("/join Afraid", " /JOIN\tAfraid", "/join"))
+  expect not is_join(each("join Afraid", "/ join Afraid", "/joinAfraid", "/joined", ""))
+
+  expect joining_name(" /join \u{3000}The  loyal/true one\t") == "The  loyal/true one"
+  expect joining_name(each("/join", "/join \t", "/join /help")) fails Problem.needs_name
+  expect joining_name(
+    each("/join A\u{1b}[D", "/join\u{b}Afraid", "/join Afraid\u{c}")
+  ) fails words.Problem.control_character
+}

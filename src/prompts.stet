@@ -27,6 +27,7 @@ pub const help: Str = """
   As yourself:
     /decide N          decide on proposal N, agreed or not, once every voice has been asked
     /drop N            set proposal N aside, until a voice rewords or revisits it
+    /join NAME         bring in another voice; any decision lapses, since it wasn't asked
     /status            show what's agreed and what isn't
     /script            show the conversation so far
     /end               end the session, and print the script

@@ -1,5 +1,5 @@
 // Applies the writer's moves to the journal. The writer never names a voice: a move belongs to the
-// voice whose turn it is, and a ruling to none.
+// voice whose turn it is, and a ruling or an arrival to none.
 import ./agenda { attends_to, Turn }
 import ./due { is_due, is_next, is_owed_last_word }
 import ./journal { Act, Entry, EntryId, Journal, ProposalNumber, Response, Ruling, VoiceId }
@@ -8,6 +8,7 @@ import ./objections { nobody_has_answered, still_divides }
 import ./pairings { Pairing }
 import ./proposals { has_accepted, is_latest_wording, still_objects }
 import ./rulings { is_decided, lies_aside }
+import ./words { Words }
 
 pub table Problem  | message: Str {
   out_of_turn      | "That isn't one of this turn's choices."
@@ -137,6 +138,15 @@ pub fn Session.rule(edit self, ruling: Ruling, proposal: ProposalNumber) {
 
   entry = Entry { voice: none, act: :ruling(wording, ruling) }
   @journal.record(entry) catch _ { panic("a ruling that isn't refused fits") }
+  @quiet_voices = 0
+}
+
+// Brings in another voice, whoever's turn it is.
+pub fn Session.join(edit self, name: Words) {
+  if journal.is_name_taken(@journal.voices, name) { fail journal.Problem.name_is_taken }
+
+  entry = Entry { voice: none, act: :arrival(name) }
+  @journal.record(entry) catch _ { panic("an arrival under a free name fits") }
   @quiet_voices = 0
 }
 

@@ -1,5 +1,5 @@
 import ./samples {
-  agrees, cautious, decides, journal_of, objects, proposes, restless, says, tender,
+  afraid, agrees, cautious, decides, journal_of, objects, proposes, restless, says, tender,
 }
 
 // Restless is about to be asked about Cautious's opening.
@@ -92,4 +92,39 @@ test "a ruling restarts the floor's round" {
   session.type_lines(["pass", "pass"])
   session.rule(each(Ruling.all), 1)
   expect session.turn() == first
+}
+
+test "a name that's taken is refused, and doesn't restart the floor's round" {
+  var session = opened()
+  session.type_lines(List.filled(6, "agree") + ["pass"])
+  before = copy session
+  expect session.join("tENDER") fails journal.Problem.name_is_taken
+  expect session == before
+}
+
+test "a newcomer's opening waits while an objection has no answer" {
+  var session = opened()
+  session.type_lines(["object No.", "pass"])
+  session.join("Afraid")
+  expect session.turn() == :reply(Pairing { listener: tender, line: 3 })
+
+  session.type_lines(["pass"])
+  expect session.turn() == :reply(Pairing { listener: afraid, line: 3 })
+
+  session.type_lines(each(["agree"][..], ["pass", "withdraw"][..]))
+  expect session.turn() == :opening(afraid)
+}
+
+test "only the newcomer is asked about a proposal that was agreed" {
+  var session = opened()
+  session.type_lines(List.filled(6, "agree") + ["propose Go.", "agree", "agree", "agree"])
+  session.join("Afraid")
+  expect not proposals.is_agreed(session.journal, 1)
+  expect session.rule(:decide, 1) fails Refusal.still_to_ask(afraid, 1)
+
+  session.type_lines(["say Help."])
+  expect session.turn() == :reply(Pairing { listener: afraid, line: 9 })
+
+  session.type_lines(["agree"])
+  expect proposals.is_agreed(session.journal, 1)
 }

@@ -10,10 +10,10 @@ import ./session as sessions { Session }
 import ./words { Words }
 
 // A line that begins with a slash is the writer speaking to the journal, and is never a voice's.
-// Only a ruling is recorded.
+// Only a ruling or an arrival is recorded.
 type Command = help | status | script | end
 
-type Input = text(Text) | ruling(Text) | command(Command) | closed
+type Input = text(Text) | writers_line(Text) | command(Command) | closed
 
 // A Linux terminal passes on this many bytes of a longer line, though it echoes them all.
 const cut_line_size = 4095
@@ -38,8 +38,8 @@ fn read_input(edit reader: io.Reader) -> Input {
 
     name = unicode.trim(line).strip_prefix("/") else return :text(line)
     if Command.from_name(name.lower_ascii()) is some(command) { return :command(command) }
-    if moves.named_ruling(line) is not none { return :ruling(line) }
-    show("The commands are /help, /status, /script, /decide N, /drop N and /end.")
+    if moves.named_ruling(line) is not none or moves.is_join(line) { return :writers_line(line) }
+    show("The commands are /help, /status, /script, /decide N, /drop N, /join NAME and /end.")
   }
 }
 
@@ -72,7 +72,7 @@ fn read_plain_line(edit reader: io.Reader) -> Text? {
   loop {
     match read_input(edit reader) {
       :closed | :command(:end) => return none
-      :command(:help | :status | :script) | :ruling(_) =>
+      :command(:help | :status | :script) | :writers_line(_) =>
         show("First name the decision and the voices, or /end to leave.")
       :text(line) => return words.from_typed(line) catch problem {
         if problem is :blank { return "" }
@@ -123,10 +123,11 @@ fn take_turn(edit reader: io.Reader, edit session: Session, turn: Turn) -> Bool 
       :command(:help) => show("\n{prompts.help}")
       :command(:status) => show("\n{script.standing(session.journal)}")
       :command(:script) => show("\n{script.text(session.journal)}")
-      :text(line) | :ruling(line) => play_line(edit session, turn, line) catch problem {
+      :text(line) | :writers_line(line) => play_line(edit session, turn, line) catch problem {
         message: Text = match problem {
           words.Problem(p) => p.message
           moves.Problem(p) => p.message
+          journal.Problem(p) => p.message
           sessions.Problem(p) => p.message
           sessions.Refusal(refusal) => prompts.for_refusal(session.journal, refusal)
         }
@@ -141,6 +142,7 @@ fn take_turn(edit reader: io.Reader, edit session: Session, turn: Turn) -> Bool 
 }
 
 fn play_line(edit session: Session, turn: Turn, line: Str) {
+  if moves.is_join(line) { return session.join(moves.joining_name(line)) }
   if moves.named_ruling(line) is some(ruling) {
     return session.rule(ruling, moves.ruled_proposal(line))
   }
