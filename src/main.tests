@@ -235,6 +235,43 @@ test "a ruling is saved whole or not at all, and isn't announced unless it was" 
   })
 }
 
+test "an arrival is saved whole or not at all, and isn't announced unless it was" with scenarios {
+  with_tool(() => {
+    _ = run_command("j", input: "{setup}{openings}")
+    check_all_or_nothing("j", input: "/join Afraid\n", reads: ["j --script"])
+
+    process = start_command("j")
+    expect becomes_true(1s, () => process.stdout().contains("/script shows it all so far.\n\n"))
+    main_host().edit_disk(disk => { disk.free_bytes = 0 })
+    process.type_text("/join Tired\n")
+    expect process.wait_for_exit(1m) == 1
+    expect not process.stdout().contains("has joined")
+    expect process.stdout().contains("(You bring in Tired.)")
+    expect not saved_script().contains("Tired")
+  })
+}
+
+test "an arrival is told with each decision that it ends, and the journal still opens"
+    with scenarios {
+  with_tool(() => {
+    decisions = "propose Go.\nagree\nagree\npropose Wait.\npass\npass\n/decide 2\n/decide 1\n"
+    _ = run_command("j", input: "{setup}{openings}{decisions}")
+    expect run_command("j", input: "/join Afraid\n").stdout.contains("""
+
+      Afraid has joined.
+      Your decision on proposal 1 has lapsed.
+      Your decision on proposal 2 has lapsed.
+
+      Afraid, where do you stand?
+      """)
+    expect saved_script().contains("[10] (You decide on proposal 1 [3].)")
+    expect not saved_script().contains("DECIDED")
+
+    _ = run_command("j", input: "Help.\npass\n/decide 1\n")
+    expect saved_script().contains("  | Go.\n  It isn't agreed: there's no yes from Afraid.\n")
+  })
+}
+
 test "a line is saved before the next question is asked" with scenarios {
   with_tool(() => {
     process = start_command("j")
@@ -343,16 +380,18 @@ test "if the disk fills up, the line that wasn't saved is given back" with scena
 
 test "a file that isn't a sound journal is left alone" with scenarios {
   with_tool(() => {
-    _ = run_command("j", input: "{setup}{openings}")
+    _ = run_command("j", input: "{setup}{openings}/join Afraid\n")
     sound = read_file("j") else panic("the journal was saved")
     for damaged in [
       "",
       "My diary",
       sound[..sound.size / 2],
-      sound.replace(`"voice": 1`, `"voice": 2`),
+      sound.replace(`"voice": 1`, `"voice": 2`),  // Afraid hadn't joined yet.
+      sound.replace(`"voice": 1`, `"voice": 3`),
       sound.replace(`"voice": 1,`, ""),
       sound.replace("Stay.", `\u001b[2J`),
       sound.replace("Restless", "CAUTIOUS"),
+      sound.replace("Afraid", "restless"),
       sound.replace(`"question"`, `"note": "Saving would erase this.", "question"`),
     ] {
       write_file("j", damaged)
