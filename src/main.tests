@@ -439,3 +439,21 @@ test "a journal from before there were rulings opens, and keeps those that are a
       == CommandResult { exit_code: 0, stdout: case_file("old-journal-3.out") }
   })
 }
+
+test "sessions in which a voice joins print just what the owner asked for" with scenarios {
+  name = each("join-floor", "join-proposal", "join-openings", "join-refusals")
+  with_tool(() => expect output_for(case_file("{name}.in")) == case_file("{name}.out"))
+}
+
+test "an old journal takes a new voice, and has it when it's picked up again" with scenarios {
+  with_tool(() => {
+    write_file("move.json", case_file("join-old-journal.json"))
+    for name in ["join-old-journal-1", "join-old-journal-2"] {
+      expect run_command("move.json", input: case_file("{name}.in"))
+        == CommandResult { exit_code: 0, stdout: case_file("{name}.out") }
+    }
+
+    expect run_command("move.json --script")
+      == CommandResult { exit_code: 0, stdout: case_file("join-old-journal-3.out") }
+  })
+}

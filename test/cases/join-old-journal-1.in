@@ -1,0 +1,2 @@
+/join Afraid
+/end

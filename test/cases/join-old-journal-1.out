@@ -1,0 +1,57 @@
+Picking up where you left off: Should I move?
+/script shows it all so far.
+
+Restless, the floor is yours. Is there a way forward, or anything left unsaid?
+(propose WORDS, say WORDS or pass)
+
+Afraid has joined.
+
+Afraid, where do you stand? Write a line in your own words.
+
+A CHOIR OF ONE
+Should I move?
+Voices: Cautious, Restless, Afraid
+
+THE CONVERSATION
+
+[1] Cautious says:
+  | We have no savings.
+
+[2] Restless says:
+  | I'm wilting here.
+
+[3] Restless objects to Cautious [1]:
+  | Savings can wait.
+
+[4] Cautious agrees with Restless [3]:
+  | They can, a little.
+
+[5] Cautious agrees with Restless [2].
+
+[6] Restless says:
+  | I mean it.
+
+[7] Cautious objects to Restless [6]:
+  | Not yet.
+
+[8] Restless objects to Cautious [7]:
+  | Then when?
+
+[9] Cautious agrees with Restless [8].
+
+[10] Cautious stands by its objection [7].
+
+[11] (You bring in Afraid.)
+
+(It stops here, with more still to be heard.)
+
+AGREED
+
+Nothing.
+
+REMAINING DISAGREEMENTS
+
+[6] Restless says:
+  | I mean it.
+  [7] Cautious objects to Restless [6]:
+    | Not yet.

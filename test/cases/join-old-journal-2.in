@@ -1,0 +1,3 @@
+I'd know nobody there.
+agree
+/end
