@@ -23,11 +23,12 @@ type Verb =
   | revisit
   | decide
   | drop
+  | join
 
 type VoiceCount = Int where 2 <= it <= 5
 
 // Line n's words are "words n.", so any that are shown can be traced to the voice that typed them.
-type Line { voice: Int, verb: Verb, about: Int?, proposal: Int? }
+type Line { voice: Int, verb: Verb, about: Int?, proposal: Int?, newcomer: Int? = none }
 
 const writer = -1  // In place of a voice, for the writer's own lines.
 
@@ -52,6 +53,7 @@ type Model {
   withdrawn: Set<Int> = Set(),
   newly_answered: Set<Int> = Set(),  // Lines that were replied to since their voice stood by them.
   last_stands: Map<Int, Int> = Map(),
+  opened: Set<Int> = Set(),
   last_voice: Int = 0,
   quiet_voices: Int = 0,
 }
@@ -64,6 +66,12 @@ fn Model.add(edit self, line: Line) {
   if line.verb is :propose { @proposals.push(Proposal { wording: id }) }
   if line.verb is :reword and line.proposal is some(number) {
     @proposals[number - 1] = Proposal { wording: id }
+  }
+
+  if line.verb is :say { @opened.add(line.voice) }
+  if line.verb is :join {
+    @voice_count += 1
+    for edit proposal in @proposals { proposal.decision = none }
   }
 
   about = line.about else return
@@ -94,7 +102,7 @@ fn Model.add(edit self, line: Line) {
         each_proposal.objections.retain((_, other) => other != about)
       }
     }
-    :say | :propose | :reword | :revisit | :decide | :drop => {}
+    :say | :propose | :reword | :revisit | :decide | :drop | :join => {}
   }
 }
 
@@ -162,7 +170,9 @@ fn Model.next_turn(self) -> Turn? {
     return :reply(Pairing { listener, line })
   }
 
-  if @lines.size < @voice_count { return :opening(@lines.size) }
+  for voice in 0..@voice_count {
+    if not @opened.has(voice) { return :opening(voice) }
+  }
 
   var objections = List<(Int, Int)>(), statements = List<(Int, Int)>()
   for id, line in @lines {
@@ -247,6 +257,7 @@ fn Model.heading(self, id: Int) -> Text {
     :revisit => "asks to revisit {subject} [{about + 1}]."
     :decide => "decide on {subject} [{about + 1}].)"
     :drop => "set aside {subject} [{about + 1}].)"
+    :join => "bring in Voice{line.newcomer else panic("nobody joined")}.)"
   }
 }
 
@@ -270,6 +281,7 @@ fn rows_starting(shown: Str, prefix: Str) -> List<Text> {
 
 fn Model.news(self) -> Text? {
   last = try @lines.last()
+  if last.newcomer is some(voice) { return "Voice{voice} has joined." }
   if last.proposal is some(number) {
     return "Nobody has accepted this wording of proposal {number} yet. Every voice will be asked."
   }
@@ -374,6 +386,8 @@ fn Model.check_script(self, journal: Journal) {
   (conversation, decided) = top.cut_text("\nDECIDED\n")
   (agreed, some(bottom)) = standing.cut_text("\nREMAINING DISAGREEMENTS\n") else panic("no heading")
   (remaining, aside) = bottom.cut_text("\nSET ASIDE\n")
+  names = List.filled_by(@voice_count, voice => "Voice{voice}")
+  expect conversation.contains("\nVoices: {names.join(", ")}\n")
   @check_decided(decided)
   @check_set_aside(aside)
   expect @quoted_lines(conversation)
@@ -463,6 +477,15 @@ fn rule(edit session: Session, edit model: Model, verb: Verb, proposal: Int) {
   model.follow(session.journal, Line { voice: writer, verb, about, proposal: none })
 }
 
+fn join(edit session: Session, edit model: Model) {
+  newcomer = model.voice_count
+  for voice in 0..newcomer { expect session.join("VOICE{voice}") fails :name_is_taken }
+
+  session.join(moves.joining_name("/join Voice{newcomer}"))
+  line = Line { voice: writer, verb: :join, about: none, proposal: none, newcomer }
+  model.follow(session.journal, line)
+}
+
 // Types the move if the turn allows it, and otherwise checks that it's refused.
 fn play(edit session: Session, edit model: Model, turn: Turn, verb: Verb, proposal: Int) {
   (voice, about): (Int, Int?) = match turn {
@@ -501,6 +524,7 @@ fn play(edit session: Session, edit model: Model, turn: Turn, verb: Verb, propos
     :say | :propose => true
     :reword | :revisit => proposal <= model.proposals.size
     :decide | :drop => return rule(edit session, edit model, verb, proposal)
+    :join => panic("a voice joins between the turns")
   }
 
   move = moves.parse("{verb.name}{number}{words}")
@@ -524,6 +548,8 @@ fn play(edit session: Session, edit model: Model, turn: Turn, verb: Verb, propos
   })
 }
 
+const turn_verbs: List<Verb> = Verb.all.filter(verb => verb is not :join)
+
 // Agreeing is likeliest, so that arguments end and proposals get through.
 const likely_verbs: List<Verb> = [
   :agree,
@@ -543,6 +569,9 @@ test "a session keeps every rule, and can always be brought to its end" (
   voice_count: VoiceCount,
 ) {
   set_time_limit(120s)
+
+  // An arrival ends every decision, so each session is also held with none.
+  late_voices = each(0, 3)
   var rng = random.new(seed), model = Model { voice_count }
   var session =
     Session(Journal("Should I move?", List.filled_by(voice_count, voice => "Voice{voice}")))
@@ -553,8 +582,9 @@ test "a session keeps every rule, and can always be brought to its end" (
     model.check_turn(turn)
     verb: Verb = match turn {
       :opening(_) => :say
-      _ if step < 70 => rng.choice(if rng.below(3) == 0 { Verb.all[..] } else { likely_verbs[..] })
-        else panic("no verbs")
+      _ if step < 70 => rng.choice(
+        if rng.below(3) == 0 { turn_verbs[..] } else { likely_verbs[..] }
+      ) else panic("no verbs")
       :reconsider(_) => :withdraw
       else => :pass
     }
@@ -567,6 +597,13 @@ test "a session keeps every rule, and can always be brought to its end" (
         and session.turn() is not none
         and rng.below(4) == 0 {
       rule(edit session, edit model, :decide, 1 + rng.below(3))
+    }
+
+    if model.voice_count < voice_count + late_voices
+        and step < 70
+        and session.turn() is not none
+        and rng.below(25) == 0 {
+      join(edit session, edit model)
     }
 
     if step % 5 == 0 { model.check_script(session.journal) }
