@@ -61,6 +61,13 @@ pub fn next_turn(journal: Journal, quiet_voices: Size = 0) -> Turn? {
     every pairing: Pairing { not (pairing.line == id and is_due(journal, pairing)) }
   }
 
+  // Unless an objection is waiting, the first voice that owes an opening gives it.
+  claim every owing in 0..journal.voices.size {
+    if not due.has_opened(journal, owing) and objections.oldest_unanswered(journal) is none {
+      result is some(:opening(voice)) and voice <= owing and not due.has_opened(journal, voice)
+    }
+  }
+
   // The floor doesn't open, and the session doesn't end, while any voice has a line to hear.
   claim if result is none | some(:floor(_)) {
     every pairing: Pairing { not is_due(journal, pairing) }

@@ -83,6 +83,10 @@ pub spec fn is_owed_last_word(journal: Journal, objection: Int) -> Bool {
   }
 }
 
+pub spec fn has_opened(journal: Journal, voice: Int) -> Bool {
+  any entry in journal.entries { entry.voice == voice and entry.act is :statement(_) }
+}
+
 pub spec fn has_responded(journal: Journal, voice: Int, line: Int) -> Bool {
   any id in 0..journal.entries.size { is_response(journal, id, voice, line) }
 }

@@ -65,6 +65,21 @@ pub type Journal {
   pub readonly entries: List<Entry> = [],
 }
   claim @voices.size >= 2
+
+  // No two voices share a name.
+  claim every voice, name in @voices {
+    every earlier in 0..voice { unicode.name_key(@voices[earlier]) != unicode.name_key(name) }
+  }
+
+  // Each voice that joined is one of the voices, and has no line from before it did.
+  claim every id, entry in @entries {
+    if entry.act is :arrival(name) {
+      @voices.has(name) and every earlier in 0..id {
+        not (@entries[earlier].voice is some(voice) and @voices.get(voice) == name)
+      }
+    }
+  }
+
   claim every entry in @entries {
     (entry.voice is none) == (entry.act is :ruling(_, _) | :arrival(_))
       and if entry.voice is some(voice) { voice < @voices.size }
@@ -141,6 +156,12 @@ pub fn Journal.new(take question: Words, take voices: List<Words>) -> Journal {
 
 pub fn Journal.record(edit self, take entry: Entry) {
   claim @entries == if succeeds { old @entries + [old entry] } else { old @entries }
+  claim @voices
+    == if succeeds and (old entry).act is :arrival(name) {
+      old @voices + [name]
+    } else {
+      old @voices
+    }
 
   if not @fits(entry) { fail Problem.entry_misfits }
   if entry.act is :arrival(name) { @voices.push(name) }

@@ -1,5 +1,6 @@
 // Applies the writer's moves to the journal. The writer never names a voice: a move belongs to the
 // voice whose turn it is, and a ruling or an arrival to none.
+import unicode
 import ./agenda { attends_to, Turn }
 import ./due { is_due, is_next, is_owed_last_word }
 import ./journal { Act, Entry, EntryId, Journal, ProposalNumber, Response, Ruling, VoiceId }
@@ -36,6 +37,13 @@ pub fn Session.turn(self) -> Turn? {
       and if turn is :reconsider(_) {
         every pairing: Pairing { not (pairing.line == waiting and is_due(@journal, pairing)) }
       }
+  }
+
+  // Otherwise the first voice that owes an opening gives it.
+  claim every owing in 0..@journal.voices.size {
+    if not due.has_opened(@journal, owing) and objections.oldest_unanswered(@journal) is none {
+      result is some(:opening(voice)) and voice <= owing and not due.has_opened(@journal, voice)
+    }
   }
 
   // No pairing is skipped, whether for another, for the floor or for the end.
@@ -143,6 +151,45 @@ pub fn Session.rule(edit self, ruling: Ruling, proposal: ProposalNumber) {
 
 // Brings in another voice, whoever's turn it is.
 pub fn Session.join(edit self, name: Words) {
+  claim fails
+    == any voice in old @journal.voices { unicode.name_key(voice) == unicode.name_key(name) }
+
+  claim if fails { identical(self, old self) }
+
+  // It adds one voice, named last, and one line, which is no voice's.
+  claim if succeeds {
+    @journal.question == old @journal.question
+      and @journal.voices == old @journal.voices + [name]
+      and @journal.entries == old @journal.entries + [Entry { voice: none, act: :arrival(name) }]
+  }
+
+  // It gives no voice a yes, and takes away neither a yes nor an objection. Nor does it bring back
+  // a question that was answered.
+  spec size = old @journal.entries.size
+  claim every voice in 0..@journal.voices.size {
+    every line in 0..size {
+      has_accepted(@journal, voice, line) == has_accepted(old @journal, voice, line)
+        and every id in 0..size {
+          still_objects(@journal, voice, line, id) == still_objects(old @journal, voice, line, id)
+        }
+    }
+  }
+
+  claim every id in 0..size {
+    still_divides(@journal, id) == still_divides(old @journal, id)
+  }
+
+  claim every pairing: Pairing {
+    if pairing.listener < old @journal.voices.size {
+      is_due(@journal, pairing) == is_due(old @journal, pairing)
+    }
+  }
+
+  // The newcomer isn't taken to have agreed to anything.
+  claim if succeeds {
+    every line in 0..size { not has_accepted(@journal, old @journal.voices.size, line) }
+  }
+
   if journal.is_name_taken(@journal.voices, name) { fail journal.Problem.name_is_taken }
 
   entry = Entry { voice: none, act: :arrival(name) }
@@ -169,6 +216,9 @@ fn refusal(
   proposal: ProposalNumber,
   wording: EntryId,
 ) -> Refusal? {
+  proved require is_latest_wording(journal, proposal, wording)
+  claim (result is none) == may_rule(journal, ruling, proposal)
+
   if rulings.set_aside(journal).has(wording) { return :set_aside(proposal) }
   if ruling is :decide and rulings.standing_decision(journal, proposal) is not none {
     return :already_decided(proposal)
