@@ -1,0 +1,19 @@
+#!/bin/sh
+# A long session in which 100 voices join, each after a decision, is saved whole and reads back the
+# same.
+set -eu
+
+awk 'BEGIN {
+  print "Should I move?\nCautious\nRestless\n\nStay.\nGo.\npropose Visit.\nagree\nagree\n/decide 1"
+  for (late = 1; late <= 100; late++) print "/join Late " late "\nOpening " late "\nagree\n/decide 1"
+}' > in
+
+"$PROGRAM" journal.json < in > out
+sed -n '/^A CHOIR OF ONE$/,$p' out > ended
+"$PROGRAM" journal.json --script > saved
+cmp ended saved
+test "$(grep -c '^Your decision on proposal 1 has lapsed\.$' out)" = 100
+test "$(grep -c '^Proposal 1 is agreed' out)" = 101
+grep -q '^Voices: Cautious, Restless, Late 1, .*, Late 100$' saved
+grep -q '^\[403\] (You bring in Late 100\.)$' saved
+grep -q '^  It is agreed\.$' saved
