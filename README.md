@@ -25,7 +25,7 @@ then on the journal says whose turn it is:
 | `agree [WORDS]`, `object WORDS`, `condition WORDS`, `pass` | a line is replayed to the voice |
 | `stand`, `withdraw` | the voice is asked about its own objection |
 | `propose WORDS`, `reword N WORDS`, `revisit N`, `say WORDS` | on any turn after the openings |
-| `/decide N`, `/drop N`, `/status`, `/script`, `/help`, `/end` | you're speaking as yourself |
+| `/decide N`, `/drop N`, `/join NAME`, `/status`, `/script`, `/help`, `/end` | you're speaking as yourself |
 
 The session ends when everything has been heard and each voice in a row has nothing to add, or at
 `/end`, or at the end of the input. Here's a short one to try:
@@ -53,6 +53,17 @@ Two things to watch for:
 - **Ctrl-C prints no script.** A FILE has every entry by then, but a session with none is lost.
   Leave by `/end`.
 
+## Bringing in another voice
+`/join NAME` adds a voice that you left out, at any point after the setup, and in an old journal
+too. It adds a line that's yours and no voice's, such as `[5] (You bring in Afraid.)`. A name that's
+missing is refused, and so is one that a voice already has, whatever its capitals.
+
+The newcomer gives its opening next, after any objection that's waiting for an answer and any voice
+that still owes one. From then on it's a voice like the others, and counts as named last. They keep
+their positions, but it hasn't been asked about anything yet, so:
+- **A proposal that was agreed is open again,** until the newcomer says yes.
+- **Each decision that stands lapses.** You can `/decide` again once the newcomer has been asked.
+
 ## Closing the decision
 `/decide N` records that you've chosen proposal N, whether or not your voices agree on it, and
 `/drop N` sets it aside. Each adds a line that's yours and no voice's, such as
@@ -62,7 +73,7 @@ can't decide until every voice has been asked about the wording.
 - **A decision** changes no voice's position. The script lists it under DECIDED, with the voices
   that haven't said yes. A voice with a remaining objection to anything but a proposal is then asked
   whether that still stands. The decision lapses if its proposal is reworded or set aside, or gets a
-  new objection or condition.
+  new objection or condition, or if a voice joins.
 - **A proposal that's set aside** is no longer put to any voice, and moves to SET ASIDE with each
   voice's position. Any voice can bring it back by `reword` or `revisit`.
 
@@ -87,8 +98,10 @@ The proofs are about calls that return. That none crashes is only tested.
 - **The most avoided pairing is chosen.** Whenever a voice is asked to reply, that pairing is due,
   no other that's due comes earlier in the order in NOTES.md, and none in the same place has had
   fewer replies. The floor doesn't open, and the session doesn't end by itself, while one is due.
-  src/due.stet says what's due. Ties, the openings, when an answered objector is asked whether it
-  stands, and who gets the floor are only tested.
+  src/due.stet says what's due. Ties, when an answered objector is asked whether it stands, and who
+  gets the floor are only tested.
+- **No opening is skipped.** Unless an objection is waiting, the next turn is the opening of the
+  first voice that has made no statement, if there is one.
 - **The script has every entry,** and says that it stops early if an opening or an answer is owed
   next. The proposals that are picked as decided, agreed or set aside, and the proposals and
   objections that are picked as remaining, are exactly the right ones. The order of the entries and
@@ -97,8 +110,8 @@ The proofs are about calls that return. That none crashes is only tested.
   it already says. A refused move changes nothing, and no move changes or removes an earlier entry.
 - **A decision stands only on a proposal's current wording,** which every voice was asked about
   before you decided, and which none has objected to since. It stands until the proposal is
-  reworded or set aside, or gets an objection or a condition, and is found to have lapsed exactly
-  then. Printing that news is only tested.
+  reworded or set aside, or gets an objection or a condition, or a voice joins, and is found to have
+  lapsed exactly then. Printing that news, and its order, are only tested.
 - **Your line is no voice's, and isn't a yes.** `/decide` and `/drop` each add one line, which has
   no voice, is shown as "(You …)", and adds or takes away no voice's yes or objection. A decision's
   wording is followed by "It is agreed." exactly when every voice has accepted it. Listing the names
@@ -111,6 +124,15 @@ The proofs are about calls that return. That none crashes is only tested.
 - **No last word is skipped.** The floor doesn't open, and the session doesn't end by itself, while
   a voice has a remaining objection, other than to a proposal, that it hasn't stood by since the
   latest decision that stands. When it's asked, and in what words, are only tested.
+- **`/join` adds one voice, named last, and one line, which is no voice's.** Every earlier line
+  keeps its number, its voice and its words. No voice gains or loses a yes or an objection, and the
+  lines that the others are due to reply to stay the same. A name is refused exactly when a voice
+  has it, and that changes nothing. Reading the name, and refusing one that's missing, are only
+  tested.
+- **No two voices share a name, and none has a line from before it joined,** in any journal, whether
+  it's new or picked up again. Each arrival in it names one of its voices. Names are compared by the
+  library's `unicode.name_key`. That it ignores capitals is only tested, and so is that a file reads
+  back with every line and voice that was saved.
 
 ## What's only tested
 - Each turn, what the prompts and the news say about the voices, and the script, in generated
@@ -127,4 +149,5 @@ The proofs are about calls that return. That none crashes is only tested.
 - That a file is a sound journal, each time it's opened, and that nothing else has changed it, at
   each save.
 - That each new entry fits the conversation before it. That includes a decision's being on a current
-  wording that every voice was asked about.
+  wording that every voice was asked about, a voice's having joined before its line, and a
+  newcomer's name being free.
