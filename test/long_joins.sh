@@ -5,7 +5,9 @@ set -eu
 
 awk 'BEGIN {
   print "Should I move?\nCautious\nRestless\n\nStay.\nGo.\npropose Visit.\nagree\nagree\n/decide 1"
-  for (late = 1; late <= 100; late++) print "/join Late " late "\nOpening " late "\nagree\n/decide 1"
+  for (late = 1; late <= 100; late++) {
+    print "/join Late " late "\nOpening " late "\nagree\n/decide 1"
+  }
 }' > in
 
 "$PROGRAM" journal.json < in > out
