@@ -78,61 +78,80 @@ can't decide until every voice has been asked about the wording.
   voice's position. Any voice can bring it back by `reword` or `revisit`.
 
 ## What's proved
-The proofs are about calls that return. That none crashes is only tested.
+The proofs cover what the journal records, what it asks next, and what it counts as agreed, decided
+or remaining. For every rule below, these parts are only tested:
+- **Reading what you type** as a move, a command, a number or a name. That includes refusing
+  `agree if …`, and getting a whole line from the terminal.
+- **Printing.** Where a rule says how a line is worded, that's proved, but not that it reaches the
+  screen in the right place. So the prompts, the reason given for a refusal, the order of the script
+  and what's listed under each of its closing headings are only tested.
+- **Saving the journal and reading it back.**
+- **That the program doesn't crash.**
 
-- **No words are put in a voice's mouth.** A move is recorded for the voice whose turn it is, with
-  that move's words and no others. A reply is the one that was given, to the line that was asked
-  about. A voice's quoted line begins with its own name, and ends with its words, or with its
-  heading if it has none. Reading a typed line as a move, including refusing `agree if …`, and the
-  rest of a heading, such as "agrees with", are only tested.
-- **A proposal is agreed exactly when every voice has accepted its current wording,** and hasn't
-  objected or set a condition since. An edit reopens it. The news after an `agree` to a proposal
-  calls it agreed exactly then, and no other entry brings that news. The line for a voice under an
-  open proposal says "can live with it" if it has accepted, with any words that came with its yes,
-  quotes its objection if one stands, and otherwise says "hasn't decided". Putting those lines
-  together, quoting the yeses under an agreed proposal, and printing them are only tested.
-- **No voice is passed over.** While an objection or a condition has no answer, the next turn puts
-  the oldest such one to another voice, or goes to the objector once all the others have passed, and
-  no voice can reply to anything else. Only another voice can answer it, and only its own voice can
+Here a condition counts as an objection. An objection is *waiting* until it's withdrawn, or another
+voice agrees, objects or sets a condition in answer. That answer counts even if it's later
+withdrawn. Whatever is still owed, you can leave by `/end`.
+
+### Your words
+- **No words are put in a voice's mouth.** A move is recorded just as it was given, for the voice
+  whose turn it is, and a reply goes to the line that was asked about. A voice's line is shown with
+  its own name and words. The wording between them, such as "agrees with", is only tested.
+- **Nothing that's recorded is changed or removed.** A move or a command that's refused changes
+  nothing.
+- **A move is refused only if** it doesn't suit the turn, names a proposal that doesn't exist, or
+  rewords one to what it already says.
+- **The script has every entry.** If an opening or an answer is owed next, it says that it stops
+  early.
+
+### Agreement
+- **A proposal is agreed exactly when every voice has accepted its current wording,** and none has
+  objected to it since its yes. An edit reopens it. The journal announces agreement after a yes that
+  leaves the proposal agreed, and at no other time.
+- **Silence never reads as a yes.** Under an open proposal, a voice that has accepted "can live with
+  it", with any words that came with its yes. One that still objects is quoted, and any other
+  "hasn't decided".
+- **Every proposal is counted, and so is every objection that remains.** A proposal counts as
+  agreed, open or set aside, and also as decided while its decision stands. NOTES.md says when an
+  objection remains. One that was answered no longer does once its proposal is reworded, even if its
+  voice never gave way.
+
+### Whose turn it is
+- **No voice is passed over.** While an objection is waiting, each turn puts the oldest such one to
+  another voice, or back to the objector once all the others have passed. No voice can reply to
+  anything else, though it can still `say`, `propose`, `reword` or `revisit`. Only the objector can
   stand by it or withdraw it.
-- **The most avoided pairing is chosen.** Whenever a voice is asked to reply, that pairing is due,
-  no other that's due comes earlier in the order in NOTES.md, and none in the same place has had
-  fewer replies. The floor doesn't open, and the session doesn't end by itself, while one is due.
-  src/due.stet says what's due. Ties, when an answered objector is asked whether it stands, and who
-  gets the floor are only tested.
-- **No opening is skipped.** Unless an objection is waiting, the next turn is the opening of the
-  first voice that has made no statement, if there is one.
-- **The script has every entry,** and says that it stops early if an opening or an answer is owed
-  next. The proposals that are picked as decided, agreed or set aside, and the proposals and
-  objections that are picked as remaining, are exactly the right ones. The order of the entries and
-  the proposals, and writing what was picked under its heading, are only tested.
-- **A move is refused only if it doesn't suit the turn,** names no proposal, or rewords one to what
-  it already says. A refused move changes nothing, and no move changes or removes an earlier entry.
+- **No opening is skipped.** Unless an objection is waiting, the first voice that owes an opening
+  gives it next.
+- **Voices that have avoided each other are brought together.** Lines are replayed in the order that
+  NOTES.md gives, with a wording's author asked last. Where that leaves a choice, the journal picks
+  the listener and speaker with the fewest replies from the one to the other. Ties are only tested.
+- **The floor doesn't open, and the session doesn't end by itself, while a voice has a line to
+  hear.** Who gets the floor, and that an objector is asked whether it stands after an answer, are
+  only tested.
+
+### Deciding and setting aside
 - **A decision stands only on a proposal's current wording,** which every voice was asked about
-  before you decided, and which none has objected to since. It stands until the proposal is
-  reworded or set aside, or gets an objection or a condition, or a voice joins, and is found to have
-  lapsed exactly then. Printing that news, and its order, are only tested.
-- **Your line is no voice's, and isn't a yes.** `/decide` and `/drop` each add one line, which has
-  no voice, is shown as "(You …)", and adds or takes away no voice's yes or objection. A decision's
-  wording is followed by "It is agreed." exactly when every voice has accepted it. Listing the names
-  of those that haven't is only tested.
-- **Neither command gets past a voice that's waiting.** Each is refused exactly when there's no such
-  proposal, it's set aside or an objection has no answer, and `/decide` also when its decision
-  stands or a voice is still to be asked. A refusal changes nothing. Reading the number, and which
-  reason and voice are given, are only tested.
-- **No voice is asked to reply to a wording that's set aside,** until it's brought back.
-- **No last word is skipped.** The floor doesn't open, and the session doesn't end by itself, while
-  a voice has a remaining objection, other than to a proposal, that it hasn't stood by since the
-  latest decision that stands. When it's asked, and in what words, are only tested.
-- **`/join` adds one voice, named last, and one line, which is no voice's.** Every earlier line
-  keeps its number, its voice and its words. No voice gains or loses a yes or an objection, and the
-  lines that the others are due to reply to stay the same. A name is refused exactly when a voice
-  has it, and that changes nothing. Reading the name, and refusing one that's missing, are only
-  tested.
-- **No two voices share a name, and none has a line from before it joined,** in any journal, whether
-  it's new or picked up again. Each arrival in it names one of its voices. Names are compared by the
-  library's `unicode.name_key`. That it ignores capitals is only tested, and so is that a file reads
-  back with every line and voice that was saved.
+  before you decided, and which none has objected to since. It lapses exactly when the proposal is
+  reworded, set aside or objected to, or a voice joins.
+- **Your line is no voice's, and isn't a yes.** `/decide` and `/drop` each add one line, shown as
+  "(You …)", and no voice gains or loses a yes or an objection. A decision is shown with "It is
+  agreed." exactly when every voice has accepted it.
+- **Neither `/decide` nor `/drop` gets past a waiting objection.** The only other refusals are for a
+  proposal that doesn't exist or is set aside and, for `/decide`, one that's already decided or that
+  a voice is still to be asked about.
+- **No voice is asked about a proposal that's set aside,** until it's brought back. It may still be
+  asked about an objection to it.
+- **An objector gets the last word on a decision.** If its objection remains, and is to anything but
+  a proposal, it has to stand by it or withdraw it before the floor opens or the session ends by
+  itself. Just when it's asked is only tested.
+
+### Joining
+- **`/join` adds one voice, named last, and one line, which is no voice's.** No voice gains or loses
+  a yes or an objection, and the others have the same lines to reply to as before. No voice has a
+  line from before it joined.
+- **No two voices share a name,** and once `/join` has read a name, it refuses it only if it's
+  taken. That capitals make no difference is only tested, and isn't true in every language: Turkish
+  `Işık` and `IŞIK` count as two names.
 
 ## What's only tested
 - Each turn, what the prompts and the news say about the voices, and the script, in generated
