@@ -67,3 +67,55 @@ These follow README.md and NOTES.md, but could hurt a user. Each was tried with 
 6. **The two open questions in NOTES.md still need an answer.** A `/join` makes a decision lapse,
    and a newcomer waits behind an unanswered objection, though the ticket calls joining "only an
    arrival" and has the opening come "straight away".
+
+## 2027-01-09, second review, at 2ad429c
+
+### What was tried
+- 1,500 random sessions of up to 32 voices, with joins, rulings and restarts. Each turn, tie, floor
+  round and lapse was compared with a new model of NOTES.md's rules.
+- The release build, with odd arguments and file names, a hard link, a limit on file size, and input
+  or output that's closed or full. Files with repeated or unknown keys, CR LF or a byte-order mark.
+- Ctrl-D in mid-line, a stop and a hang-up in a real terminal, and names that look alike.
+- Journals of up to 32,000 entries, made of unheard statements, decisions or one long argument. The
+  slowest turn took 6 s. With 12 voices and 8,000 unheard statements it took 1.5 s, where NOTES.md
+  says about 0.1 s.
+
+Files and folders that the user may not write weren't tried, since this review ran as root.
+
+### Bugs
+No new bug was found. The two above are still open, and **bug 1 can be reached in two more ways,**
+both rare, and neither with a Backspace. Let LONG be `b"word " * 1000 + b"but no."`, and give these
+as the keys in its script:
+
+- `[b"Q\nA\nB\n\n", b"I ", b"\x04", LONG, b"\n", b"/end\n"]`, which has a Ctrl-D before the paste.
+  A's opening is saved as 4,096 of its 5,009 bytes.
+- `[b"\xef\xbb\xbf" + LONG, b"\nA\nB\n\n", b"/end\n"]`, where the paste begins with a byte-order
+  mark. The question is saved as 4,092 of its 5,007 bytes.
+
+Each line should be kept whole or refused. Both lose "but no.", with no warning, and exit with 0.
+
+### For the owner to decide
+These could hurt a user, but NOTES.md allows them. Each was tried with voices A and B, typing the
+moves straight after the openings.
+
+1. **Does a condition on a statement need its own voice's agreement?** NOTES.md says both that "its
+   voice has to agree" and that an objection ends when the voice that it was aimed at agrees. The
+   program follows the second. After `condition Only if we find work.` and `agree Maybe one day.`, B
+   is never shown the answer or asked again, and the remaining disagreements are "Nothing."
+2. **Should an objector hear an answer that follows an edit?** After `propose Go.` and
+   `object Too dear.`, the prompt offers "you can first reword". Type `reword 1 Go in June.` and
+   `agree I will sell the car to pay for it.` A is asked about the new wording without that answer,
+   and the session can end with "Every voice has been heard" though it was never replayed.
+3. **Should a second objection to a proposal replace the first?** Type `propose Go.`,
+   `object Too dear.`, `agree`, `object And too far.`, `pass` and `withdraw`. A took back only the
+   second, and the wording hasn't changed, but the summary drops "Too dear." and says "A hasn't
+   decided".
+4. **Should a last word that `/join` interrupts come back?** Type `object No.`, `object Yes.`,
+   `agree`, `stand`, `propose Go.`, `agree`, `agree` and `/decide 1`. B is asked whether its
+   objection still stands. After `/join C` it's not asked again unless there's a new `/decide`,
+   though the ticket says that the interrupted question comes back. This belongs with the first open
+   question in NOTES.md.
+5. **Are names that look the same one name?** `/join` accepts a taken name with a right-to-left mark
+   (U+200F) after it, as pasted Hebrew or Arabic may have, or with a no-break space for its space.
+   The script then has `Voices: Inner Child, B, Inner Child`, and their lines can't be told apart.
+   It also accepts a name that's only a zero-width space (U+200B).
