@@ -40,8 +40,21 @@ printed, journal = type_lines(["Move?", "Cautious", "Restless", "", "word " * 12
 assert journal["entries"] == [], "a line was recorded without its end"
 assert "may have cut it short" in printed
 
-# Wherever words are typed, they're kept whole, or refused with the reason. Those that fit are kept.
+# The terminal has cut each of these, though none arrives at the size where it cuts.
+BACKSPACE, CTRL_D, CTRL_W, BYTE_ORDER_MARK = "\x7f", "\x04", "\x17", "\ufeff"
 setup = ["Move?", "Cautious", "Restless", ""]
+paste = "word " * 1000 + "But no."
+for lines in [
+    setup + [paste + BACKSPACE],
+    setup + [paste + CTRL_W],
+    setup + ["I " + CTRL_D + paste],
+    [BYTE_ORDER_MARK + paste] + setup,
+]:
+    printed, journal = type_lines(lines)
+    assert "word" not in json.dumps(journal), "an edited line was recorded without its end"
+    assert "may have cut it short" in printed
+
+# Wherever words are typed, they're kept whole, or refused with the reason. Those that fit are kept.
 places = [
     ([], "", setup),
     (setup[:1], "", setup[1:]),
