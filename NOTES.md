@@ -29,6 +29,7 @@
 11. No two voices share a name.
 12. A journal that's picked up again has every voice that joined, and no line in a voice's name from
     before it joined.
+13. A pasted line is kept whole or refused, within README.md's limit.
 
 ## Other rules
 - There are at least two voices. More can join once the openings begin, and none leaves. Names that
@@ -91,8 +92,8 @@
   that's set aside leaves both, but objections to other lines stay, even those that grew out of it.
 - Words lose the space around them and nothing else. A line that isn't UTF-8, or has a control
   character other than a tab, is refused. A line that begins with `/` is always a command.
-- A Linux terminal cuts a longer line to 4,095 bytes, so a line that arrives from a terminal at that
-  size is refused. Piped input has no limit.
+- A line that arrives from a terminal with more than 3,000 bytes is refused. Its ending doesn't
+  count, and nor does a byte-order mark at the start of the input.
 - With an objection unanswered, `/end` has to be typed twice. The end of the input ends at once.
 - If a save fails, or something else has changed the file, the session prints its script, so that no
   words are lost, and exits with 1. A file that isn't a sound journal, even an empty one, is left

@@ -46,12 +46,19 @@ The session ends when everything has been heard and each voice in a row has noth
     /end
     END
 
-Two things to watch for:
+Three things to watch for:
 - **`agree` with words is a yes, whatever the words say.** Only a few openings, such as
   `agree if …`, are refused. So `agree once we've saved` and `agree to disagree` can make a proposal
   agreed, or settle an objection. If it's a condition, begin with `condition`.
 - **Ctrl-C prints no script.** A FILE has every entry by then, but a session with none is lost.
   Leave by `/end`.
+- **A line from a terminal can have at most 3,000 bytes,** which is about 500 English words. A
+  longer one is refused, since a Linux terminal shows all of a long line but keeps only its first
+  4,095 bytes. Piped input has no limit. A cut can still go unnoticed if:
+  - you erase more than 1,094 bytes of a line that was cut, before you press Enter. One Ctrl-W can
+    do that in text with no spaces.
+  - your terminal cuts lines at 3,000 bytes or fewer, as some on other systems do.
+  - you type into another program that's piped to this one, as in `cat | out/choir`.
 
 ## Bringing in another voice
 `/join NAME` adds a voice that you left out, at any point after the setup, and in an old journal

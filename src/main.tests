@@ -150,11 +150,9 @@ test "/join is a command even in the setup, and /help covers it" with scenarios 
   })
 }
 
-test "a piped line is kept, even at the size where a terminal cuts one" with scenarios {
-  with_tool(() => {
-    line = "x".repeat(4095)
-    expect output_for("{setup}{line}\n").contains("  | {line}\n")
-  })
+test "a piped line is kept, even at a size that's refused from a terminal" with scenarios {
+  line = each("x".repeat(3001), "x".repeat(4095), "Still no. ".repeat(500) + "I will not go.")
+  with_tool(() => expect output_for("{setup}{line}\n").count("  | {line}\n") == 1)
 }
 
 test "lines may end with CR LF" with scenarios {

@@ -15,8 +15,9 @@ type Command = help | status | script | end
 
 type Input = text(Text) | writers_line(Text) | command(Command) | closed
 
-// A Linux terminal passes on this many bytes of a longer line, though it echoes them all.
-const cut_line_size = 4095
+// A Linux terminal echoes all of a long line, but keeps only 4,095 bytes. This limit is well below
+// that, so that a line that was cut is still over it after some editing.
+const max_terminal_line_bytes = 3000
 
 pub fn show(lines: Str) {
   for line in lines.lines() { Console.print(line) }
@@ -26,7 +27,7 @@ pub fn show(lines: Str) {
 fn read_input(edit reader: io.Reader) -> Input {
   loop {
     bytes = reader.read_line() else return :closed
-    if bytes.size == cut_line_size and Terminal.is_terminal(:input) {
+    if bytes.size > max_terminal_line_bytes and Terminal.is_terminal(:input) {
       show("That line is so long that the terminal may have cut it short. Try a shorter one.")
       continue
     }
