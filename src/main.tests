@@ -455,3 +455,19 @@ test "an old journal takes a new voice, and has it when it's picked up again" wi
       == CommandResult { exit_code: 0, stdout: case_file("join-old-journal-3.out") }
   })
 }
+
+test "an answer that was withdrawn isn't replayed, and its voice is asked again" with scenarios {
+  name = each("withdrawn-answer", "withdrawn-target")
+  with_tool(() => expect output_for(case_file("{name}.in")) == case_file("{name}.out"))
+}
+
+// Its voices are Işık, IŞIK and ışık.
+test "an objection in an old journal waits again if its answer was withdrawn" with scenarios {
+  with_tool(() => {
+    write_file("move.json", case_file("withdrawn-old-journal.json"))
+    expect run_command("move.json", input: case_file("withdrawn-old-journal-1.in"))
+      == CommandResult { exit_code: 0, stdout: case_file("withdrawn-old-journal-1.out") }
+    expect run_command("move.json --script")
+      == CommandResult { exit_code: 0, stdout: case_file("withdrawn-old-journal-2.out") }
+  })
+}

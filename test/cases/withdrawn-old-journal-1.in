@@ -1,0 +1,3 @@
+/join Afraid
+agree A little, then.
+/end
