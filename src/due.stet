@@ -21,7 +21,7 @@ pub spec fn is_due(journal: Journal, pairing: Pairing) -> Bool {
       } else {
         journal.entries.get(to) is some(target)
           and listener == target.voice
-          and not has_responded(journal, listener, line)
+          and not has_heard(journal, listener, line)
           and not was_withdrawn(journal, line)
       }
     :response(_, _) | :ruling(_, _) | :arrival(_) => false
@@ -102,12 +102,21 @@ pub spec fn has_settled(journal: Journal, voice: Int, wording: Int) -> Bool {
   }
 }
 
+// The voice has passed on the objection, or given it an answer that still stands.
+pub spec fn has_heard(journal: Journal, voice: Int, objection: Int) -> Bool {
+  any id in 0..journal.entries.size {
+    is_response(journal, id, voice, objection) and not was_withdrawn(journal, id)
+  }
+}
+
 // A new round begins each time that the objector stands by its objection.
 spec fn has_passed_this_round(journal: Journal, voice: Int, objection: Int) -> Bool {
-  any id in 0..journal.entries.size {
-    is_response(journal, id, voice, objection) and every later in id..journal.entries.size {
-      not (journal.entries[later].act is :response(to, :stand) and to == objection)
-    }
+  any id, entry in journal.entries {
+    is_response(journal, id, voice, objection)
+      and entry.act is :response(_, :pass)
+      and every later in id..journal.entries.size {
+        not (journal.entries[later].act is :response(to, :stand) and to == objection)
+      }
   }
 }
 

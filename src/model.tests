@@ -48,6 +48,7 @@ type Model {
   unanswered: List<Int> = [],
   disputes: List<Int> = [],
   asked: Set<(Int, Int)> = Set(),   // A voice, and a line that it has replied to or passed on.
+  passed: Set<(Int, Int)> = Set(),  // The same, for passes alone.
   dodged: Set<(Int, Int)> = Set(),  // The same, for passes since the objector last stood by it.
   replies: Map<(Int, Int), Int> = Map(),
   withdrawn: Set<Int> = Set(),
@@ -87,6 +88,7 @@ fn Model.add(edit self, line: Line) {
     :agree | :object | :condition => @add_reply(id, about)
     :pass => {
       @asked.add((line.voice, about))
+      @passed.add((line.voice, about))
       @dodged.add((line.voice, about))
     }
     :stand => {
@@ -101,8 +103,38 @@ fn Model.add(edit self, line: Line) {
       for edit each_proposal in @proposals {
         each_proposal.objections.retain((_, other) => other != about)
       }
+
+      @forget_answer(about)
     }
     :say | :propose | :reword | :revisit | :decide | :drop | :join => {}
+  }
+}
+
+// The answers to an objection that haven't been withdrawn.
+fn Model.answers(self, objection: Int) -> List<Int> {
+  List
+    .filled_by(@lines.size, id => id)
+    .filter(
+      id => @lines[id].about == objection and has_words(@lines[id].verb) and not @withdrawn.has(id)
+    )
+}
+
+// A withdrawn answer counts as never given, except in `replies`.
+fn Model.forget_answer(edit self, answer: Int) {
+  voice = @lines[answer].voice
+  objection = @lines[answer].about else panic("no target")
+  if @lines[objection].verb is not :object | :condition { return }
+
+  left = @answers(objection)
+  if not @passed.has((voice, objection)) and left.all(id => @lines[id].voice != voice) {
+    @asked.retain(pair => pair != (voice, objection))
+  }
+
+  last_stand = @last_stands.get(objection) else objection
+  if left.all(id => id < last_stand) { @newly_answered.retain(other => other != objection) }
+  if left.is_empty() and not @withdrawn.has(objection) {
+    @unanswered.push(objection)
+    @unanswered.sort()
   }
 }
 
@@ -504,11 +536,15 @@ fn play(edit session: Session, edit model: Model, turn: Turn, verb: Verb, propos
     expect quoted.has(line)
     model.check_remarks(prompt, turn, voice, line)
 
-    // An objection is replayed with every answer that it has had.
-    if model.lines[line].verb is :object | :condition {
-      for id, answer in model.lines {
-        if answer.about == line and has_words(answer.verb) { expect quoted.has(id) }
-      }
+    // An objection is replayed with every answer that still stands, and with no other.
+    objection = if model.lines[line].verb is :object | :condition {
+      line
+    } else {
+      model.proposals.first_where(asked => asked.wording == line)?.objections.get(voice)
+    }
+
+    if objection is some(shown) {
+      expect quoted.filter(id => model.lines[id].about == shown) == model.answers(shown)
     }
   }
 
@@ -564,6 +600,9 @@ const likely_verbs: List<Verb> = [
   :object,
 ]
 
+// With these, arguments run deep and are then taken back.
+const quarrel_verbs: List<Verb> = [:agree, :object, :object, :pass, :pass, :pass, :stand, :withdraw]
+
 test "a session keeps every rule, and can always be brought to its end" (
   seed: u32,
   voice_count: VoiceCount,
@@ -571,7 +610,7 @@ test "a session keeps every rule, and can always be brought to its end" (
   set_time_limit(120s)
 
   // An arrival ends every decision, so each session is also held with none.
-  late_voices = each(0, 3)
+  (late_voices, usual_verbs) = each((0, likely_verbs), (3, likely_verbs), (1, quarrel_verbs))
   var rng = random.new(seed), model = Model { voice_count }
   var session =
     Session(Journal("Should I move?", List.filled_by(voice_count, voice => "Voice{voice}")))
@@ -582,9 +621,8 @@ test "a session keeps every rule, and can always be brought to its end" (
     model.check_turn(turn)
     verb: Verb = match turn {
       :opening(_) => :say
-      _ if step < 70 => rng.choice(
-        if rng.below(3) == 0 { turn_verbs[..] } else { likely_verbs[..] }
-      ) else panic("no verbs")
+      _ if step < 70 => rng.choice(if rng.below(3) == 0 { turn_verbs[..] } else { usual_verbs[..] })
+        else panic("no verbs")
       :reconsider(_) => :withdraw
       else => :pass
     }

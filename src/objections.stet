@@ -1,16 +1,22 @@
 // What has become of each objection or condition.
 import ./journal { EntryId, Journal }
-import ./proposals { has_accepted }
 
-// The rule in the spec's terms: another voice has to reply to the objection. A pass isn't a reply,
-// and nor is an edit of the proposal.
+// The rule in the spec's terms: the objection needs an answer that still stands, unless it's
+// withdrawn itself.
 pub spec fn nobody_has_answered(journal: Journal, id: Int) -> Bool {
   0 <= id < journal.entries.size
     and journal.entries[id].act is :response(_, :object(_) | :condition(_))
-    and every entry in journal.entries {
-      not (entry.act is :response(to, :agree(_) | :object(_) | :condition(_) | :withdraw)
-        and to == id)
-    }
+    and not was_withdrawn(journal, id)
+    and every answer in 0..journal.entries.size { not still_answers(journal, answer, id) }
+}
+
+// The entry replies to the objection, and hasn't been withdrawn. A pass isn't a reply, and nor is
+// an edit of the proposal.
+pub spec fn still_answers(journal: Journal, id: Int, objection: Int) -> Bool {
+  journal.entries.get(id) is some(entry)
+    and entry.act is :response(to, :agree(_) | :object(_) | :condition(_))
+    and to == objection
+    and not was_withdrawn(journal, id)
 }
 
 pub spec fn was_withdrawn(journal: Journal, id: Int) -> Bool {
@@ -27,7 +33,19 @@ pub spec fn still_divides(journal: Journal, id: Int) -> Bool {
     and not was_withdrawn(journal, id)
     and not was_withdrawn(journal, to)
     and line.voice is some(target)
-    and not has_accepted(journal, target, id)
+    and not has_given_way(journal, target, id)
+}
+
+// Of the voice's answers to the objection that still stand, the latest agrees with it.
+spec fn has_given_way(journal: Journal, voice: Int, objection: Int) -> Bool {
+  any id, entry in journal.entries {
+    entry.voice == voice
+      and entry.act is :response(_, :agree(_))
+      and still_answers(journal, id, objection)
+      and every later, next in journal.entries {
+        not (later > id and next.voice == voice and still_answers(journal, later, objection))
+      }
+  }
 }
 
 pub fn is_unanswered(journal: Journal, id: EntryId) -> Bool {
