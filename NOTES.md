@@ -16,7 +16,7 @@
    as that voice, and silence never counts as a yes.
 2. A proposal is agreed only when every voice has accepted its current wording. Editing it reopens
    the question.
-3. No voice is passed over while it has an objection that nobody has answered.
+3. No voice is passed over while its objection has no answer that still stands.
 4. The journal brings together the voices that have been avoiding each other.
 5. The script has the whole conversation, and hides no disagreement that remains.
 6. Nothing that I wrote is changed or lost afterward.
@@ -54,6 +54,11 @@
 - Any other voice's agreement, objection or condition answers an objection. A pass, a statement, a
   proposal or an edit doesn't. If everyone passes, the objector withdraws it, or stands by it and
   has it go around again.
+- A withdrawn answer counts as never given, except in the script's conversation and in how often
+  voices have replied to each other. It isn't replayed among the answers, and its voice can be asked
+  again. An objection that's left with no answer waits again, unless it's withdrawn itself, even if
+  its proposal has since been edited, agreed, decided on or set aside. It goes to each other voice
+  that hasn't passed on it since it was made or last stood by.
 - An objection remains a disagreement until it's withdrawn, the line that it's about is withdrawn,
   or the voice that it was aimed at agrees with it. One to a proposal remains until its voice
   withdraws it or replies to the proposal again, or it has been answered and the proposal edited.

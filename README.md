@@ -96,7 +96,7 @@ or remaining. For every rule below, these parts are only tested:
 - **That the program doesn't crash.**
 
 Here a condition counts as an objection. An objection is *waiting* until it's withdrawn, or another
-voice agrees, objects or sets a condition in answer. That answer counts even if it's later
+voice agrees, objects or sets a condition in answer. It waits again if every such answer is
 withdrawn. Whatever is still owed, you can leave by `/end`.
 
 ### Your words

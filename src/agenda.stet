@@ -109,7 +109,7 @@ fn seek_answer(journal: Journal, objection: EntryId) -> Turn {
 
   round_start = last_stand(journal, objection) else objection
   var candidates = pairings.for_line(journal, objection)
-    .filter(pairing => not (last_response(journal, pairing) is some(id) and id > round_start))
+    .filter(pairing => not (last_pass(journal, pairing) is some(id) and id > round_start))
 
   // The voice that it was aimed at wins a tie.
   target = target_of(journal, objection)
@@ -146,7 +146,7 @@ fn objection_for_its_target(journal: Journal) -> Turn? {
     if not entry.is_objection() { continue }
     pairing = Pairing { listener: target_of(journal, line), line }
     if pairing.listener != entry.voice
-        and last_response(journal, pairing) is none
+        and not has_heard(journal, pairing)
         and not objections.is_withdrawn(journal, line) {
       candidates.push(pairing)
     }
@@ -245,6 +245,17 @@ fn last_response(journal: Journal, pairing: Pairing) -> EntryId? {
   claim (result is not none) == due.has_responded(journal, pairing.listener, pairing.line)
 
   journal.last_response(pairing.listener, pairing.line, _ => true)
+}
+
+fn has_heard(journal: Journal, pairing: Pairing) -> Bool {
+  claim result == due.has_heard(journal, pairing.listener, pairing.line)
+
+  objections.last_answer_from(journal, pairing.listener, pairing.line) is not none
+    or last_pass(journal, pairing) is not none
+}
+
+fn last_pass(journal: Journal, pairing: Pairing) -> EntryId? {
+  journal.last_response(pairing.listener, pairing.line, response => response is :pass)
 }
 
 fn last_stand(journal: Journal, objection: EntryId) -> EntryId? {

@@ -60,6 +60,23 @@ test "a quarrel draws in the third voice, and then unwinds" {
   expect next_turn(journal) == asks(tender, 1)
 }
 
+test "an objection that waits again goes to each voice that hasn't passed since it was stood by" {
+  var journal = opened()
+  play(edit journal, asks(restless, 0), objects(restless, 0))
+  play(edit journal, asks(cautious, 3), responds(cautious, 3, :pass))
+  play(edit journal, asks(tender, 3), objects(tender, 3))
+  has_stood = each(false, true)
+  if has_stood { journal.record(responds(restless, 3, :stand)) }
+
+  journal.record(responds(tender, 5, :withdraw))
+  if has_stood {
+    play(edit journal, asks(cautious, 3), responds(cautious, 3, :pass))
+  }
+
+  play(edit journal, asks(tender, 3), responds(tender, 3, :pass))
+  expect next_turn(journal) == :reconsider(3)
+}
+
 test "a proposal goes to the others, back to an objector, and last to its author" {
   var journal = opened()
   journal.record(proposes(restless, 1, "Go in May."))

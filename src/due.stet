@@ -2,7 +2,7 @@
 // is only for the agenda's claims. It calls none of the agenda's code, so one slip can't change
 // both.
 import ./journal { Journal }
-import ./objections { nobody_has_answered, still_divides, was_withdrawn }
+import ./objections { nobody_has_answered, still_answers, still_divides, was_withdrawn }
 import ./pairings { Pairing, times_replied }
 import ./proposals { is_latest_wording }
 import ./rulings { lies_aside, still_stands }
@@ -104,8 +104,9 @@ pub spec fn has_settled(journal: Journal, voice: Int, wording: Int) -> Bool {
 
 // The voice has passed on the objection, or given it an answer that still stands.
 pub spec fn has_heard(journal: Journal, voice: Int, objection: Int) -> Bool {
-  any id in 0..journal.entries.size {
-    is_response(journal, id, voice, objection) and not was_withdrawn(journal, id)
+  any id, entry in journal.entries {
+    is_response(journal, id, voice, objection)
+      and (entry.act is :response(_, :pass) or still_answers(journal, id, objection))
   }
 }
 

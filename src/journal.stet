@@ -261,7 +261,3 @@ pub fn Journal.last_response(
 pub fn Journal.last_reply(self, voice: VoiceId, line: EntryId) -> EntryId? {
   @last_response(voice, line, response => response.is_reply())
 }
-
-pub fn Journal.agrees_with(self, voice: VoiceId, line: EntryId) -> Bool {
-  @last_reply(voice, line) is some(reply) and @entries[reply].act is :response(_, :agree(_))
-}

@@ -1,5 +1,5 @@
 // What has become of each objection or condition.
-import ./journal { EntryId, Journal }
+import ./journal { EntryId, Journal, VoiceId }
 
 // The rule in the spec's terms: the objection needs an answer that still stands, unless it's
 // withdrawn itself.
@@ -53,7 +53,7 @@ pub fn is_unanswered(journal: Journal, id: EntryId) -> Bool {
   claim result == nobody_has_answered(journal, id)
 
   journal.entries[id].is_objection()
-    and last_answer(journal, id) is none
+    and answers(journal, id).is_empty()
     and not is_withdrawn(journal, id)
 }
 
@@ -68,10 +68,36 @@ pub fn oldest_unanswered(journal: Journal) -> EntryId? {
   none
 }
 
-pub fn last_answer(journal: Journal, id: EntryId) -> EntryId? {
-  journal.entries.find_last_where(
-    entry => entry.act is :response(to, response) and to == id and response.is_reply()
-  )
+// Oldest first. An answer that was withdrawn counts as never given.
+pub fn answers(journal: Journal, objection: EntryId) -> List<EntryId> {
+  claim every id: EntryId { result.has(id) == still_answers(journal, id, objection) }
+
+  var found = List<EntryId>()
+  for id in objection + 1..journal.entries.size {
+    invariant every answer: EntryId {
+      found.has(answer) == answers_until(journal, answer, objection, id)
+    }
+
+    :response(to, response) = journal.entries[id].act else continue
+    if to == objection and response.is_reply() { found.push(id) }
+    if response is :withdraw { found.retain(answer => answer != to) }
+  }
+
+  found
+}
+
+spec fn answers_until(journal: Journal, id: Int, objection: Int, end: Int) -> Bool {
+  id < end
+    and journal.entries.get(id) is some(entry)
+    and entry.act is :response(to, :agree(_) | :object(_) | :condition(_))
+    and to == objection
+    and every later, next in journal.entries {
+      not (later < end and next.act is :response(taken_back, :withdraw) and taken_back == id)
+    }
+}
+
+pub fn last_answer_from(journal: Journal, voice: VoiceId, objection: EntryId) -> EntryId? {
+  answers(journal, objection).filter(id => journal.entries[id].voice == voice).max()
 }
 
 // Says whether the objector has stood by its objection after that entry.
@@ -80,13 +106,13 @@ pub fn has_stood_since(journal: Journal, objection: EntryId, since: EntryId) -> 
 }
 
 pub fn has_new_answer(journal: Journal, id: EntryId) -> Bool {
-  last_answer(journal, id) is some(answer) and not has_stood_since(journal, id, answer)
+  answers(journal, id).last() is some(answer) and not has_stood_since(journal, id, answer)
 }
 
 pub fn is_withdrawn(journal: Journal, id: EntryId) -> Bool {
   claim result == was_withdrawn(journal, id)
 
-  journal.entries.any(entry => entry.act is :response(to, :withdraw) and to == id)
+  journal.entries[id + 1..].any(entry => entry.act is :response(to, :withdraw) and to == id)
 }
 
 // Says whether an objection still divides two voices. It does until either side withdraws its line,
@@ -101,5 +127,6 @@ pub fn is_dispute(journal: Journal, id: EntryId) -> Bool {
     return false
   }
 
-  not journal.agrees_with(journal.voice_of(to), id)
+  answer = last_answer_from(journal, journal.voice_of(to), id) else return true
+  journal.entries[answer].is_objection()
 }

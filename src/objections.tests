@@ -46,3 +46,28 @@ test "nothing is left to dispute once the line that was objected to is withdrawn
   journal.record(responds(restless, 1, :withdraw))
   expect not is_dispute(journal, 2)
 }
+
+test "an objection whose only answer is withdrawn waits again, unless it's withdrawn too" {
+  var journal = journal_of([says(cautious, "Stay."), objects(restless, 0), objects(cautious, 1)])
+  for entry in [responds(restless, 1, :stand), responds(cautious, 2, :withdraw)] {
+    journal.record(entry)
+  }
+
+  expect oldest_unanswered(journal) == 1
+
+  journal.record(responds(restless, 1, :withdraw))
+  expect oldest_unanswered(journal) is none
+}
+
+test "a withdrawn answer isn't a new answer, and doesn't undo an earlier one" {
+  journal = journal_of([
+    says(cautious, "Stay."),
+    objects(restless, 0),
+    agrees(cautious, 1),
+    responds(restless, 1, :stand),
+    objects(cautious, 1),
+    responds(cautious, 4, :withdraw),
+  ])
+  expect answers(journal, 1) == [2]
+  expect not has_new_answer(journal, 1) and not is_dispute(journal, 1)
+}

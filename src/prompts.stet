@@ -135,12 +135,7 @@ fn reconsider_objection(journal: Journal, objection: EntryId) -> Text {
 
 fn with_answers(journal: Journal, objection: EntryId) -> Text {
   var shown = speech(journal, objection)
-  for id, entry in journal.entries {
-    if entry.act is :response(to, response) and to == objection and response.is_reply() {
-      shown += indented(speech(journal, id))
-    }
-  }
-
+  for id in objections.answers(journal, objection) { shown += indented(speech(journal, id)) }
   shown
 }
 
