@@ -471,3 +471,9 @@ test "an objection in an old journal waits again if its answer was withdrawn" wi
       == CommandResult { exit_code: 0, stdout: case_file("withdrawn-old-journal-2.out") }
   })
 }
+
+test "a second objection to a wording leaves the first one standing" with scenarios {
+  with_tool(() => {
+    expect output_for(case_file("second-objection.in")) == case_file("second-objection.out")
+  })
+}
