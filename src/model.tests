@@ -35,9 +35,9 @@ const writer = -1  // In place of a voice, for the writer's own lines.
 type Proposal {
   wording: Int,
   accepted: Map<Int, Int> = Map(),  // From a voice to the line in which it said yes.
-  objections: Map<Int, Int> = Map(),
-  settled: Set<Int> = Set(),  // The voices that aren't to be asked about this wording again.
-  decision: Int? = none,      // The line that decided on it, while that stands.
+  objections: List<Int> = [],       // Those that remain, oldest first.
+  settled: Set<Int> = Set(),        // The voices that aren't to be asked about this wording again.
+  decision: Int? = none,            // The line that decided on it, while that stands.
   is_aside: Bool = false,
 }
 
@@ -101,7 +101,7 @@ fn Model.add(edit self, line: Line) {
       @unanswered.retain(other => other != about)
       @disputes.retain(other => other != about and @lines[other].about != about)
       for edit each_proposal in @proposals {
-        each_proposal.objections.retain((_, other) => other != about)
+        each_proposal.objections.retain(other => other != about)
       }
 
       @forget_answer(about)
@@ -156,9 +156,23 @@ fn Model.add_reply(edit self, id: Int, about: Int) {
   for edit proposal in @proposals {
     if proposal.wording != about { continue }
     proposal.accepted.retain((other, _) => other != voice)
-    proposal.objections.retain((other, _) => other != voice)
-    if verb is :agree { proposal.accepted[voice] = id } else { proposal.objections[voice] = id }
+    if verb is :agree {
+      proposal.accepted[voice] = id
+      proposal.objections.retain(other => @lines[other].voice != voice)
+    } else {
+      proposal.objections.push(id)
+    }
   }
+}
+
+fn Model.latest_objection(self, proposal: Proposal, voice: Int) -> Int? {
+  proposal.objections.last_where(id => @lines[id].voice == voice)
+}
+
+// The lines that are quoted where the voices' positions are listed, in order.
+fn Model.listing(self, proposal: Proposal) -> List<Int> {
+  positions = proposal.accepted.values() + proposal.objections
+  [proposal.wording] + positions.sorted_by(id => @lines[id].voice)
 }
 
 fn Model.reply_count(self, listener: Int, line: Int) -> Int {
@@ -299,7 +313,7 @@ fn Model.stances(self, proposal: Proposal) -> List<Text> {
   for voice in 0..@voice_count {
     if proposal.accepted.has(voice) {
       stances.push("Voice{voice} can live with it.")
-    } else if not proposal.objections.has(voice) {
+    } else if @latest_objection(proposal, voice) is none {
       stances.push("Voice{voice} hasn't decided.")
     }
   }
@@ -335,7 +349,7 @@ fn Model.check_remarks(self, prompt: Str, turn: Turn, voice: Int, about: Int) {
   is_asked_to_answer = turn is :reply(_) and verb is :object | :condition
   proposal = @proposals.first_where(proposal => proposal.wording == about)
   has_accepted = proposal is some(asked) and asked.accepted.has(voice)
-  has_objected = proposal is some(asked) and asked.objections.has(voice)
+  has_objected = proposal is some(asked) and @latest_objection(asked, voice) is not none
   is_undecided_author =
     proposal is not none and voice == speaker and not has_accepted and not has_objected
 
@@ -364,8 +378,12 @@ fn Model.check_remarks(self, prompt: Str, turn: Turn, voice: Int, about: Int) {
   expect prompt.contains("these are your words") == is_undecided_author
   if proposal is some(asked) and voice == speaker and not has_objected {
     expect rows_starting(prompt, "Voice").filter(row => not row.contains(",")) == @stances(asked)
-    expect Set.of(@quoted_lines(prompt))
-      == Set.of([about] + asked.accepted.values() + asked.objections.values())
+    expect @quoted_lines(prompt) == @listing(asked)
+  }
+
+  // A voice that's asked again is shown the latest of its objections that remains.
+  if proposal is some(asked) and @latest_objection(asked, voice) is some(objection) {
+    expect @quoted_lines(prompt) == [about, objection] + @answers(objection)
   }
 }
 
@@ -406,10 +424,7 @@ fn Model.check_set_aside(self, shown: Str?) {
   aside = @proposals.filter(proposal => proposal.is_aside)
   expect (shown is none) == aside.is_empty()
   expect rows_starting(shown else "", "Voice") == aside.flat_map(proposal => @stances(proposal))
-  expect @quoted_lines(shown else "") == aside.flat_map(proposal => {
-    positions = proposal.accepted.entry_list() + proposal.objections.entry_list()
-    [proposal.wording] + positions.sorted_by(line => line.key).map(line => line.value)
-  })
+  expect @quoted_lines(shown else "") == aside.flat_map(proposal => @listing(proposal))
 }
 
 fn Model.check_script(self, journal: Journal) {
@@ -428,7 +443,7 @@ fn Model.check_script(self, journal: Journal) {
   expect conversation.contains("(It stops here") == (@next_turn() is not (none | some(:floor(_))))
 
   var expected_agreed = List<Int>()
-  var expected_remaining = Set<Int>()
+  var expected_remaining = List<Int>()
   var expected_stances = List<Text>()
   for index, proposal in @proposals {
     is_agreed = proposal.accepted.size == @voice_count
@@ -436,25 +451,25 @@ fn Model.check_script(self, journal: Journal) {
     if proposal.is_aside { continue }
 
     // Wherever a voice is said to live with a proposal, the words of its yes are quoted.
-    yeses = proposal.accepted.entry_list().sorted_by(yes => yes.key).map(yes => yes.value)
     if is_agreed {
-      expected_agreed += [proposal.wording] + yeses
+      expected_agreed += @listing(proposal)
     } else {
-      expected_remaining.extend([proposal.wording] + yeses)
+      expected_remaining += @listing(proposal)
       expected_stances += @stances(proposal)
     }
-
-    expected_remaining.extend(proposal.objections.values())
   }
 
-  for id in @unanswered + @disputes {
-    expected_remaining.extend([id, @lines[id].about else panic("no target")])
+  for id, line in @lines {
+    if @proposals.any(proposal => proposal.objections.has(id)) { continue }
+    if @unanswered.has(id) or @disputes.has(id) {
+      expected_remaining += [line.about else panic("no target"), id]
+    }
   }
 
   expect @quoted_lines(agreed) == expected_agreed
-  expect Set.of(@quoted_lines(remaining)) == expected_remaining
-  expect remaining.count("Nobody has answered this.") == @unanswered.size
-  expect @unanswered.all(id => remaining.contains("| words {id}.\n    Nobody has answered this.\n"))
+  expect @quoted_lines(remaining) == expected_remaining
+  expect bottom.count("Nobody has answered this.") == @unanswered.size
+  expect @unanswered.all(id => bottom.contains("| words {id}.\n    Nobody has answered this.\n"))
   expect rows_starting(remaining, "Voice") == expected_stances
   expect not remaining.contains("Every voice")
 }
@@ -537,14 +552,8 @@ fn play(edit session: Session, edit model: Model, turn: Turn, verb: Verb, propos
     model.check_remarks(prompt, turn, voice, line)
 
     // An objection is replayed with every answer that still stands, and with no other.
-    objection = if model.lines[line].verb is :object | :condition {
-      line
-    } else {
-      model.proposals.first_where(asked => asked.wording == line)?.objections.get(voice)
-    }
-
-    if objection is some(shown) {
-      expect quoted.filter(id => model.lines[id].about == shown) == model.answers(shown)
+    if model.lines[line].verb is :object | :condition {
+      expect quoted.filter(id => model.lines[id].about == line) == model.answers(line)
     }
   }
 

@@ -45,15 +45,20 @@ pub spec fn still_accepts(journal: Journal, voice: Int, wording: Int, id: Int) -
     and has_not_replied_since(journal, voice, wording, id)
 }
 
-// The entry is the voice's objection to this wording, which it hasn't withdrawn or replied to
-// again.
+// The entry is the voice's objection to this wording, which it has neither withdrawn nor followed
+// with a yes.
 pub spec fn still_objects(journal: Journal, voice: Int, wording: Int, id: Int) -> Bool {
   journal.entries.get(id) is some(entry)
     and entry.voice == voice
     and entry.act is :response(to, :object(_) | :condition(_))
     and to == wording
     and not objections.was_withdrawn(journal, id)
-    and has_not_replied_since(journal, voice, wording, id)
+    and every later, next in journal.entries {
+      not (later > id
+        and next.voice == voice
+        and next.act is :response(about, :agree(_))
+        and about == wording)
+    }
 }
 
 spec fn has_not_replied_since(journal: Journal, voice: Int, wording: Int, id: Int) -> Bool {
