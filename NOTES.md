@@ -18,7 +18,9 @@
    the question.
 3. No voice is passed over while its objection has no answer that still stands.
 4. The journal brings together the voices that have been avoiding each other.
-5. The script has the whole conversation, and hides no disagreement that remains.
+5. The script has the whole conversation, and hides no disagreement that remains. Its summary shows
+   every objection to a current wording that its voice has neither withdrawn nor followed with a
+   yes.
 6. Nothing that I wrote is changed or lost afterward.
 7. A decision stands only on a proposal's current wording, which every voice was asked about before
    I decided, and which none has objected to since.
@@ -59,9 +61,12 @@
   again. An objection that's left with no answer waits again, unless it's withdrawn itself, even if
   its proposal has since been edited, agreed, decided on or set aside. It goes to each other voice
   that hasn't passed on it since it was made or last stood by.
-- An objection remains a disagreement until it's withdrawn, the line that it's about is withdrawn,
-  or the voice that it was aimed at agrees with it. One to a proposal remains until its voice
-  withdraws it or replies to the proposal again, or it has been answered and the proposal edited.
+- An objection to anything but a proposal remains a disagreement until it's withdrawn, the line that
+  it's about is withdrawn, or the voice that it was aimed at agrees with it. Each one to a current
+  wording remains until it's withdrawn or its voice says yes to that wording. Any other remains only
+  while it's waiting for an answer.
+- Wherever a voice's position is listed, so are all its remaining objections to that wording, oldest
+  first. A voice that's asked again is shown the latest of them, with its answers.
 - Putting a wording forward isn't accepting it, and its author is asked about it last. A voice whose
   objection to it was answered or withdrawn is asked again. A voice that passes keeps its position,
   and isn't asked again until there's an edit or it types `revisit`.

@@ -115,8 +115,9 @@ withdrawn. Whatever is still owed, you can leave by `/end`.
   objected to it since its yes. An edit reopens it. The journal announces agreement after a yes that
   leaves the proposal agreed, and at no other time.
 - **Silence never reads as a yes.** Under an open proposal, a voice that has accepted "can live with
-  it", with any words that came with its yes. One that still objects is quoted, and any other
-  "hasn't decided".
+  it", with any words that came with its yes. One that still objects has each objection quoted that
+  it has neither withdrawn nor followed with a yes, and any other "hasn't decided". That they're
+  listed oldest first is only tested.
 - **Every proposal is counted, and so is every objection that remains.** A proposal counts as
   agreed, open or set aside, and also as decided while its decision stands. NOTES.md says when an
   objection remains. One that was answered no longer does once its proposal is reworded, even if its

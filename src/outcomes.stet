@@ -78,7 +78,8 @@ fn is_shown_with_proposal(journal: Journal, objection: EntryId, line: EntryId) -
 
   journal.entries[line].act is :wording(proposal, _)
     and proposals.current_wording(journal, proposal) == line
-    and proposals.position(journal, journal.voice_of(objection), line) == :objects(objection)
+    and proposals.position(journal, journal.voice_of(objection), line) is :objects(remaining)
+    and remaining.has(objection)
 }
 
 // An objection can't be hidden by listing its proposal as agreed. The other parts quote it.

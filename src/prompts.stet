@@ -98,7 +98,8 @@ fn weigh_wording(journal: Journal, pairing: Pairing, proposal: Int) -> Text {
   position = proposals.position(journal, listener, wording)
   is_author = journal.entries[wording].voice == listener
   replay = match position {
-    :objects(objection) => speech(journal, wording) + indented(with_answers(journal, objection))
+    :objects(remaining) =>
+      speech(journal, wording) + indented(with_answers(journal, remaining[remaining.size - 1]))
     :accepts(_) | :undecided => if is_author {
       script.open_proposal(journal, wording)
     } else {

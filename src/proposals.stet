@@ -3,7 +3,9 @@
 import ./journal { EntryId, Journal, ProposalNumber, VoiceId }
 import ./objections
 
-pub type Position = accepts(EntryId) | objects(EntryId) | undecided
+pub type Position = accepts(EntryId) | objects(Objections) | undecided
+
+type Objections = List<EntryId> where not it.is_empty()  // Oldest first.
 
 // The entry is a wording of the proposal, and no later entry is.
 pub spec fn is_latest_wording(journal: Journal, proposal: Int, id: Int) -> Bool {
@@ -93,17 +95,54 @@ pub fn all(journal: Journal) -> List<(ProposalNumber, EntryId)> {
   found
 }
 
-// Withdrawing an objection isn't accepting, so it leaves the voice undecided.
+// Withdrawing an objection isn't accepting, so a voice that has withdrawn them all is undecided.
 pub fn position(journal: Journal, voice: VoiceId, wording: EntryId) -> Position {
   claim (result is :accepts(_)) == has_accepted(journal, voice, wording)
   claim if result is :accepts(yes) { still_accepts(journal, voice, wording, yes) }
   claim every id in 0..journal.entries.size {
-    (result is :objects(found) and found == id) == still_objects(journal, voice, wording, id)
+    (result is :objects(found) and found.has(id)) == still_objects(journal, voice, wording, id)
   }
 
   reply = journal.last_reply(voice, wording) else return :undecided
   if not journal.entries[reply].is_objection() { return :accepts(reply) }
-  if objections.is_withdrawn(journal, reply) { :undecided } else { :objects(reply) }
+  remaining = remaining_objections(journal, voice, wording)
+  if remaining.is_empty() { :undecided } else { :objects(remaining) }
+}
+
+fn remaining_objections(journal: Journal, voice: VoiceId, wording: EntryId) -> List<EntryId> {
+  claim every id: EntryId { result.has(id) == still_objects(journal, voice, wording, id) }
+
+  var found = List<EntryId>()
+  for id in wording + 1..journal.entries.size {
+    invariant every objection: EntryId {
+      found.has(objection) == objects_until(journal, voice, wording, objection, id)
+    }
+
+    entry = journal.entries[id]
+    if entry.voice != voice { continue }
+    match entry.act {
+      :response(to, :object(_) | :condition(_)) if to == wording => found.push(id)
+      :response(to, :agree(_)) if to == wording => found.clear()
+      :response(to, :withdraw) => found.retain(objection => objection != to)
+      else => {}
+    }
+  }
+
+  found
+}
+
+spec fn objects_until(journal: Journal, voice: Int, wording: Int, id: Int, end: Int) -> Bool {
+  id < end
+    and journal.entries.get(id) is some(entry)
+    and entry.voice == voice
+    and entry.act is :response(to, :object(_) | :condition(_))
+    and to == wording
+    and every later, next in journal.entries {
+      if id < later < end and next.voice == voice {
+        not (next.act is :response(about, :agree(_)) and about == wording)
+          and not (next.act is :response(taken_back, :withdraw) and taken_back == id)
+      }
+    }
 }
 
 pub fn without_yes(journal: Journal, wording: EntryId) -> List<VoiceId> {

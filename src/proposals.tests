@@ -25,7 +25,7 @@ test "a pass, a condition and a withdrawn objection aren't acceptances" {
 
   journal.record(responds(cautious, 0, :condition("If we save first.")))
   journal.record(agrees(restless, 4))
-  expect position(journal, cautious, 0) == :objects(4)
+  expect position(journal, cautious, 0) == :objects([4])
 
   journal.record(responds(cautious, 4, :withdraw))
   expect position(journal, cautious, 0) == :undecided
@@ -53,4 +53,21 @@ test "another proposal leaves an agreed one alone" {
   journal.record(proposes(tender, 2, "Tell Mum first."))
   expect is_agreed(journal, 1) and not is_agreed(journal, 2)
   expect all(journal) == [(1, 0), (2, 4)]
+}
+
+test "each objection remains until it's withdrawn, or its voice says yes" {
+  var journal = journal_of([proposes(restless, 1, "Go.")])
+  for voice in [cautious, tender, cautious, cautious] { journal.record(objects(voice, 0)) }
+  journal.record(responds(cautious, 0, :pass))
+  expect position(journal, cautious, 0) == :objects([1, 3, 4])
+
+  journal.record(responds(cautious, 4, :withdraw))
+  expect position(journal, cautious, 0) == :objects([1, 3])
+
+  for entry in [agrees(cautious, 0), objects(cautious, 0)] { journal.record(entry) }
+  expect position(journal, cautious, 0) == :objects([8])
+
+  journal.record(responds(cautious, 8, :withdraw))
+  expect position(journal, cautious, 0) == :undecided
+  expect position(journal, tender, 0) == :objects([2])
 }

@@ -154,8 +154,11 @@ fn stance(journal: Journal, voice: VoiceId, wording: EntryId) -> Text {
     }
   } else if any id in 0..journal.entries.size { still_objects(journal, voice, wording, id) } {
     every id in 0..journal.entries.size {
-      if still_objects(journal, voice, wording, id) { result.starts_with(speech(journal, id)) }
+      if still_objects(journal, voice, wording, id) { result.contains(speech(journal, id)) }
     }
+      and any id in 0..journal.entries.size {
+        still_objects(journal, voice, wording, id) and result.starts_with(speech(journal, id))
+      }
   } else {
     // Silence never reads as a yes.
     result == "{journal.voices[voice]} hasn't decided.\n"
@@ -164,13 +167,28 @@ fn stance(journal: Journal, voice: VoiceId, wording: EntryId) -> Text {
   name = journal.voices[voice]
   match proposals.position(journal, voice, wording) {
     :accepts(yes) => "{name} can live with it.\n" + words_of_yes(journal, yes)
-    :objects(objection) => open_objection(journal, objection)
+    :objects(remaining) => open_objections(journal, remaining)
     :undecided => "{name} hasn't decided.\n"
   }
 }
 
 fn words_of_yes(journal: Journal, yes: EntryId) -> Text {
   if journal.entries[yes].words() is none { "" } else { speech(journal, yes) }
+}
+
+fn open_objections(journal: Journal, ids: [EntryId]) -> Text {
+  claim every id in ids { result.contains(speech(journal, id)) }
+  claim if ids.first() is some(first) { result.starts_with(speech(journal, first)) }
+
+  var shown = ""
+  for done, id in ids {
+    invariant every earlier in ids[..done] { shown.contains(speech(journal, earlier)) }
+    invariant if done == 0 { shown == "" } else { shown.starts_with(speech(journal, ids[0])) }
+
+    shown += open_objection(journal, id)
+  }
+
+  shown
 }
 
 fn open_objection(journal: Journal, id: EntryId) -> Text {
