@@ -477,3 +477,9 @@ test "a second objection to a wording leaves the first one standing" with scenar
     expect output_for(case_file("second-objection.in")) == case_file("second-objection.out")
   })
 }
+
+test "an objector hears an answer that came after an edit" with scenarios {
+  with_tool(() => {
+    expect output_for(case_file("answer-after-edit.in")) == case_file("answer-after-edit.out")
+  })
+}
