@@ -376,15 +376,37 @@ fn Model.check_remarks(self, prompt: Str, turn: Turn, voice: Int, about: Int) {
   expect prompt.contains("can you still live with") == has_accepted
   expect prompt.contains("to stay as you are") == (has_accepted or has_objected)
   expect prompt.contains("these are your words") == is_undecided_author
-  if proposal is some(asked) and voice == speaker and not has_objected {
-    expect rows_starting(prompt, "Voice").filter(row => not row.contains(",")) == @stances(asked)
-    expect @quoted_lines(prompt) == @listing(asked)
+  if proposal is some(asked) {
+    expect @quoted_lines(prompt) == @replay(asked, voice)
+    if voice == speaker and not has_objected {
+      expect rows_starting(prompt, "Voice").filter(row => not row.contains(",")) == @stances(asked)
+    }
+  }
+}
+
+// All that's quoted to a voice that's asked about a proposal, in order.
+fn Model.replay(self, proposal: Proposal, voice: Int) -> List<Int> {
+  wording = @lines[proposal.wording]
+  latest_reply = @lines.find_last_where(
+    line => line.voice == voice
+      and has_words(line.verb)
+      and line.about is some(about)
+      and @lines[about].proposal == wording.proposal
+  )
+
+  var shown = List<Int>()
+  if latest_reply is some(reply)
+      and @lines[reply].verb is :object | :condition
+      and @lines[reply].about != proposal.wording
+      and not @withdrawn.has(reply) {
+    shown += [reply] + @answers(reply)
   }
 
-  // A voice that's asked again is shown the latest of its objections that remains.
-  if proposal is some(asked) and @latest_objection(asked, voice) is some(objection) {
-    expect @quoted_lines(prompt) == [about, objection] + @answers(objection)
+  if @latest_objection(proposal, voice) is some(objection) {
+    return shown + [proposal.wording, objection] + @answers(objection)
   }
+
+  shown + if voice == wording.voice { @listing(proposal) } else { [proposal.wording] }
 }
 
 // Returns the lines whose words are shown, after checking that each is under its own voice's name.
