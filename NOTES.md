@@ -70,6 +70,9 @@
 - Putting a wording forward isn't accepting it, and its author is asked about it last. A voice whose
   objection to it was answered or withdrawn is asked again. A voice that passes keeps its position,
   and isn't asked again until there's an edit or it types `revisit`.
+- If a voice's latest reply to a proposal is an objection to an earlier wording, and isn't
+  withdrawn, that's replayed first, with its answers, whenever the voice is asked about the
+  proposal. A pass isn't a reply, so it doesn't stop that.
 - Any voice may edit any proposal. Going back to an earlier wording is an edit like any other, and
   an edit that changes nothing is refused.
 - `agree` followed by "if", "only if", "but only", "unless", "provided" or "as long as" is refused,

@@ -97,7 +97,9 @@ fn weigh_wording(journal: Journal, pairing: Pairing, proposal: Int) -> Text {
   Pairing { listener, line: wording } = pairing
   position = proposals.position(journal, listener, wording)
   is_author = journal.entries[wording].voice == listener
-  replay = match position {
+  earlier = proposals.objection_before_edit(journal, listener, wording)
+  var replay = earlier.map(objection => with_answers(journal, objection)) else ""
+  replay += match position {
     :objects(remaining) =>
       speech(journal, wording) + indented(with_answers(journal, remaining[remaining.size - 1]))
     :accepts(_) | :undecided => if is_author {

@@ -34,6 +34,38 @@ test "an objection is replayed with what it's about, and with any newer wording"
     """
 }
 
+test "an objection to an earlier wording is replayed until its voice replies or withdraws it" {
+  var journal = proposed()
+  for entry in [
+    objects(cautious, 3, "Too dear."),
+    proposes(restless, 1, "Go in June."),
+    responds(restless, 4, :agree("I'll sell the car.")),
+    responds(cautious, 5, :pass),
+    proposes(cautious, 1, "Go in July."),
+  ] {
+    journal.record(entry)
+  }
+
+  turn: Turn = :reply(Pairing { listener: cautious, line: 8 })
+  expect for_turn(journal, turn) == """
+    [5] Cautious objects to proposal 1 [4]:
+      | Too dear.
+      [7] Restless agrees with Cautious [5]:
+        | I'll sell the car.
+    [9] Cautious rewords proposal 1:
+      | Go in July.
+      Cautious hasn't decided.
+      Restless hasn't decided.
+      Tender hasn't decided.
+    Cautious, these are your words. Can you live with them yourself?
+    (agree [WORDS], object WORDS, condition WORDS or pass)
+
+    """
+
+  journal.record(each(agrees(cautious, 8), objects(cautious, 8), responds(cautious, 4, :withdraw)))
+  expect for_turn(journal, turn).starts_with("[9] ")
+}
+
 test "an objector is told whether it was answered" {
   var journal = proposed()
   for entry in [objects(cautious, 1), responds(restless, 4, :pass), responds(tender, 4, :pass)] {

@@ -145,6 +145,22 @@ spec fn objects_until(journal: Journal, voice: Int, wording: Int, id: Int, end: 
     }
 }
 
+// The voice's latest reply to the proposal, if that's an objection that an edit has left behind and
+// that wasn't withdrawn.
+pub fn objection_before_edit(journal: Journal, voice: VoiceId, wording: EntryId) -> EntryId? {
+  proposal = journal.proposal_of(wording)
+  reply = try journal.entries.find_last_where(
+    entry => entry.voice == voice
+      and entry.act is :response(to, response)
+      and response.is_reply()
+      and journal.entries[to].act is :wording(number, _)
+      and number == proposal
+  )
+
+  :response(objected_to, :object(_) | :condition(_)) = journal.entries[reply].act else return none
+  if objected_to < wording and not objections.is_withdrawn(journal, reply) { reply } else { none }
+}
+
 pub fn without_yes(journal: Journal, wording: EntryId) -> List<VoiceId> {
   claim every voice: VoiceId {
     result.has(voice) == (voice < journal.voices.size and not has_accepted(journal, voice, wording))
