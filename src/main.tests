@@ -483,3 +483,9 @@ test "an objector hears an answer that came after an edit" with scenarios {
     expect output_for(case_file("answer-after-edit.in")) == case_file("answer-after-edit.out")
   })
 }
+
+test "a name that looks like a taken one is refused, and so is an invisible one" with scenarios {
+  with_tool(() => {
+    expect output_for(case_file("look-alike-names.in")) == case_file("look-alike-names.out")
+  })
+}
