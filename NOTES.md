@@ -28,15 +28,17 @@
 9. Neither `/decide` nor `/drop` gets past a voice that's waiting for an answer, and nothing that I
    set aside is lost.
 10. When a voice joins, every earlier line keeps its number, its voice and its words.
-11. No two voices share a name.
+11. No voice is given a name that another has, and every old journal still opens, whatever its
+    names.
 12. A journal that's picked up again has every voice that joined, and no line in a voice's name from
     before it joined.
 13. A pasted line is kept whole or refused, within README.md's limit.
 
 ## Other rules
-- There are at least two voices. More can join once the openings begin, and none leaves. Names that
-  differ only in case are the same name. A voice can't pass on its opening: whatever it types there,
-  even `pass`, is its opening line.
+- There are at least two voices. More can join once the openings begin, and none leaves. A voice
+  can't pass on its opening: whatever it types there, even `pass`, is its opening line.
+- A name that's typed is compared as README.md says. In the setup, an invisible name is refused as a
+  line that needs words, and doesn't end the list. After `/join` it counts as missing.
 - `/join NAME` adds a voice, which counts as named last. NAME is the rest of the line. It's refused,
   and nothing is recorded, if it's missing or taken, or if it begins with `/`, as no name in the
   setup can.
@@ -113,6 +115,7 @@
   alone, and the exit code is 1.
 - A file isn't sound if it has a decision or a setting aside in a voice's name or on an old wording,
   or a decision on a wording that some voice that was there hadn't been asked about. Nor is it if a
-  voice joins under a name that's taken, is brought in by a voice, or has a line before it joins.
+  voice is brought in by a voice or has a line before it joins, or if two names differ only in case
+  by Unicode's default rules. Other names that would be refused if typed stay as separate voices.
 - A journal's length has no limit, but a turn's time grows with its square: about 0.01 s at 2,000
   entries, 0.1 s at 8,000 and 2 s at 32,000.

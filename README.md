@@ -63,7 +63,12 @@ Three things to watch for:
 ## Bringing in another voice
 `/join NAME` adds a voice that you left out, at any point after the setup, and in an old journal
 too. It adds a line that's yours and no voice's, such as `[5] (You bring in Afraid.)`. A name that's
-missing is refused, and so is one that a voice already has, whatever its capitals.
+missing is refused, and so is one that a voice already has.
+
+Here and in the setup, a name is kept as you typed it, but it's compared without its capitals or its
+invisible (default-ignorable) characters. Each run of white space counts as one space, and as none
+at the ends, and i, I, ı and İ count as one letter. A name with nothing left is refused. Accents
+still count, so `Φόβος` and `ΦΟΒΟΣ` are two names. An old journal keeps the names that it has.
 
 The newcomer gives its opening next, after any objection that's waiting for an answer and any voice
 that still owes one. From then on it's a voice like the others, and counts as named last. They keep
@@ -157,9 +162,9 @@ withdrawn. Whatever is still owed, you can leave by `/end`.
 - **`/join` adds one voice, named last, and one line, which is no voice's.** No voice gains or loses
   a yes or an objection, and the others have the same lines to reply to as before. No voice has a
   line from before it joined.
-- **No two voices share a name,** and once `/join` has read a name, it refuses it only if it's
-  taken. That capitals make no difference is only tested, and isn't true in every language: Turkish
-  `Işık` and `IŞIK` count as two names.
+- **No two voices have the very same name,** and once `/join` has read a name, it refuses it exactly
+  when it's taken. Which spellings count as one name is only tested, and so are the setup's check
+  and the refusal of an invisible name.
 
 ## What's only tested
 - Each turn, what the prompts and the news say about the voices, and the script, in generated

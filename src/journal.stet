@@ -66,7 +66,7 @@ pub type Journal {
 }
   claim @voices.size >= 2
 
-  // No two voices share a name.
+  // No two voices have names that differ only in case, even in an old journal.
   claim every voice, name in @voices {
     every earlier in 0..voice { unicode.name_key(@voices[earlier]) != unicode.name_key(name) }
   }
@@ -140,7 +140,9 @@ spec fn joined_after(entries: [Entry], name: Str, line: Int) -> Bool {
   }
 }
 
-pub fn is_name_taken(voices: [Words], name: Str) -> Bool {
+// A name that's typed has to pass the stricter test in names.stet. Old journals have names that
+// don't, and they still have to open.
+fn is_name_taken(voices: [Words], name: Str) -> Bool {
   key = unicode.name_key(name)
   voices.any(voice => unicode.name_key(voice) == key)
 }

@@ -2,6 +2,7 @@
 // kind of move it is, so the journal never has to guess at what the rest means.
 import unicode
 import ./journal { ProposalNumber, Response, Ruling }
+import ./names
 import ./words { Words }
 
 pub type Move =
@@ -83,7 +84,7 @@ pub fn joining_name(line: Str) -> Words {
   words.refuse_control_characters(line)
   (_, rest) = split_first_word(line)
   name = unicode.trim(rest)
-  if name.is_empty() or name.starts_with("/") { fail Problem.needs_name }
+  if names.is_invisible(name) or name.starts_with("/") { fail Problem.needs_name }
   words.from_typed(name)
 }
 

@@ -1,10 +1,10 @@
 // Applies the writer's moves to the journal. The writer never names a voice: a move belongs to the
 // voice whose turn it is, and a ruling or an arrival to none.
-import unicode
 import ./agenda { attends_to, Turn }
 import ./due { is_due, is_next, is_owed_last_word }
 import ./journal { Act, Entry, EntryId, Journal, ProposalNumber, Response, Ruling, VoiceId }
 import ./moves { Move }
+import ./names
 import ./objections { nobody_has_answered, still_divides }
 import ./pairings { Pairing }
 import ./proposals { has_accepted, is_latest_wording, still_objects }
@@ -151,9 +151,7 @@ pub fn Session.rule(edit self, ruling: Ruling, proposal: ProposalNumber) {
 
 // Brings in another voice, whoever's turn it is.
 pub fn Session.join(edit self, name: Words) {
-  claim fails
-    == any voice in old @journal.voices { unicode.name_key(voice) == unicode.name_key(name) }
-
+  claim fails == any voice in old @journal.voices { names.key(voice) == names.key(name) }
   claim if fails { identical(self, old self) }
 
   // It adds one voice, named last, and one line, which is no voice's.
@@ -190,7 +188,7 @@ pub fn Session.join(edit self, name: Words) {
     every line in 0..size { not has_accepted(@journal, old @journal.voices.size, line) }
   }
 
-  if journal.is_name_taken(@journal.voices, name) { fail journal.Problem.name_is_taken }
+  if names.is_taken(@journal.voices, name) { fail journal.Problem.name_is_taken }
 
   entry = Entry { voice: none, act: :arrival(name) }
   @journal.record(entry) catch _ { panic("an arrival under a free name fits") }

@@ -4,6 +4,7 @@ import unicode
 import ./agenda { Turn }
 import ./journal { Journal }
 import ./moves
+import ./names
 import ./prompts
 import ./script
 import ./session as sessions { Session }
@@ -60,7 +61,9 @@ pub fn begin(edit reader: io.Reader) -> Journal? {
         show(problem.message)
         continue
       }
-    } else if journal.is_name_taken(voices, name) {
+    } else if names.is_invisible(name) {
+      show(words.Problem.blank.message)
+    } else if names.is_taken(voices, name) {
       show(journal.Problem.name_is_taken.message)
     } else {
       voices.push(name)
