@@ -1,15 +1,11 @@
 # Notes
 
 ## Open questions about the spec
-- **Does a decision outlast a `/join`?** We say no. The ticket calls joining only an arrival, but
-  the newcomer wasn't asked before the decision, and rule 7 says that every voice was. So each
-  decision that stands lapses, and can be made again once the newcomer has been asked. The
-  alternative is to have rule 7 count only the voices that were there at the time.
-- **Does a newcomer's opening come before an unanswered objection?** We say no. The ticket has it
-  come straight away, but that would pass over the objector, against rule 3. So the voice joins at
-  once, and opens when no objection is waiting. Until then it can be asked to answer one, like any
-  other voice, and if it uses `say` on that turn, that line is its opening. The alternative is to
-  make an exception to rule 3.
+- **Should a voice that has already passed on a wording, or said yes to it, hear a later answer?**
+  We say no. Its objection can wait again after that, if the only answer is withdrawn, and then get
+  a new one. That's in the script, but the voice isn't asked again until there's an edit or it types
+  `revisit`, as after any pass or yes. The alternative is to have the new answer bring the question
+  back.
 
 ## Rules that must always hold
 1. The journal never puts words in my voices' mouths. Whatever it shows as a voice's words, I typed
@@ -42,6 +38,8 @@
 - `/join NAME` adds a voice, which counts as named last. NAME is the rest of the line. It's refused,
   and nothing is recorded, if it's missing or taken, or if it begins with `/`, as no name in the
   setup can.
+- A newcomer opens once no objection is waiting. Until then it can be asked to answer one, like any
+  other voice, and if it uses `say` on that turn, that line is its opening.
 - A newcomer hears the others' statements, and is asked about each proposal that isn't set aside, so
   one that was agreed is open until it says yes. The other voices keep their positions, and aren't
   asked again what they've answered.
@@ -53,8 +51,9 @@
 - A pairing is more avoided the fewer times the listener has replied to the speaker. A pass isn't a
   reply. In a tie an objection goes to the voice that it was aimed at, and otherwise the older line
   and the voice that was named first win.
-- A condition counts as an objection. The journal never decides that it has been met: its voice has
-  to agree.
+- A condition counts as an objection, and ends in the same ways. The journal never decides that it
+  has been met. One on a proposal isn't ended by another voice's agreement. One on anything else
+  ends when the voice that it was aimed at agrees with it, and its own voice isn't asked again.
 - Any other voice's agreement, objection or condition answers an objection. A pass, a statement, a
   proposal or an edit doesn't. If everyone passes, the objector withdraws it, or stands by it and
   has it go around again.
@@ -92,7 +91,8 @@
   restores it.
 - Each remaining objection, other than one to a proposal, goes back to its voice, unless that voice
   has stood by it since the latest decision that stands. If it's asked only because of that
-  decision, the decided wording is replayed too, with its own question.
+  decision, the decided wording is replayed too, with its own question. That question goes when the
+  decision lapses, as it does at a `/join`.
 - No voice is asked about a proposal that's set aside. It keeps its number and every voice's
   position, and any voice brings it back by `reword` or `revisit`. An objection to it still reaches
   the voice that it was aimed at.

@@ -125,8 +125,8 @@ withdrawn. Whatever is still owed, you can leave by `/end`.
   listed oldest first is only tested.
 - **Every proposal is counted, and so is every objection that remains.** A proposal counts as
   agreed, open or set aside, and also as decided while its decision stands. NOTES.md says when an
-  objection remains. One that was answered no longer does once its proposal is reworded, even if its
-  voice never gave way.
+  objection remains. One that has an answer no longer does once its proposal is reworded, even if
+  its voice never gave way.
 
 ### Whose turn it is
 - **No voice is passed over.** While an objection is waiting, each turn puts the oldest such one to
@@ -182,4 +182,4 @@ withdrawn. Whatever is still owed, you can leave by `/end`.
   each save.
 - That each new entry fits the conversation before it. That includes a decision's being on a current
   wording that every voice was asked about, a voice's having joined before its line, and a
-  newcomer's name being free.
+  newcomer's name differing from the others by more than its capitals.

@@ -1,5 +1,8 @@
 # Reviews
 
+Both bugs below have since been fixed, and the owner has settled every question. NOTES.md has the
+rules as they stand.
+
 ## 2027-01-09, at befb0d9
 
 ### What was tried
