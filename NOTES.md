@@ -1,12 +1,5 @@
 # Notes
 
-## Open questions about the spec
-- **Should a voice that has already passed on a wording, or said yes to it, hear a later answer?**
-  We say no. Its objection can wait again after that, if the only answer is withdrawn, and then get
-  a new one. That's in the script, but the voice isn't asked again until there's an edit or it types
-  `revisit`, as after any pass or yes. The alternative is to have the new answer bring the question
-  back.
-
 ## Rules that must always hold
 1. The journal never puts words in my voices' mouths. Whatever it shows as a voice's words, I typed
    as that voice, and silence never counts as a yes.
@@ -69,8 +62,9 @@
 - Wherever a voice's position is listed, so are all its remaining objections to that wording, oldest
   first. A voice that's asked again is shown the latest of them, with its answers.
 - Putting a wording forward isn't accepting it, and its author is asked about it last. A voice whose
-  objection to it was answered or withdrawn is asked again. A voice that passes keeps its position,
-  and isn't asked again until there's an edit or it types `revisit`.
+  objection to it was answered or withdrawn is asked again. A voice that passes keeps its position.
+  One that has passed on a wording, or said yes to it, isn't asked again until there's an edit or it
+  types `revisit`, even if its objection gets a later answer.
 - If a voice's latest reply to a proposal is an objection to an earlier wording, and isn't
   withdrawn, that's replayed first, with its answers, whenever the voice is asked about the
   proposal. A pass isn't a reply, so it doesn't stop that.
