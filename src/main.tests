@@ -107,7 +107,8 @@ test "an unknown option is refused" with scenarios {
 
 test "--script needs a journal" with scenarios {
   with_tool(() => {
-    expect run_command("--script").exit_code == 2
+    expect run_command("--script")
+      == CommandResult { exit_code: 2, stderr: "choir: --script needs a FILE (see --help)\n" }
     expect run_command("j --script")
       == CommandResult { exit_code: 1, stderr: "choir: \"j\": no such file or folder\n" }
   })

@@ -198,6 +198,7 @@ test "a file that isn't a sound journal is left alone" with scenarios {
     for damaged in [
       "",
       "My diary",
+      "My diary\n",
       sound[..sound.size / 2],
       sound.replace(`"voice": 1`, `"voice": 2`),  // Afraid hadn't joined yet.
       sound.replace(`"voice": 1`, `"voice": 3`),

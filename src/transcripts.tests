@@ -28,6 +28,18 @@ fn check_old_journal(name: Str, sessions: Int) {
   })
 }
 
+test "a command waits until after the setup, however the rest of its line is typed" with scenarios {
+  check_session("setup-commands")
+}
+
+test "an unknown command lists the commands, and a mistyped one says what's wrong" with scenarios {
+  check_session("mistyped-commands")
+}
+
+test "a move that's refused says why, and the turn goes on" with scenarios {
+  check_session("refused-moves")
+}
+
 test "a second objection to a wording doesn't replace the first" with scenarios {
   check_session("second-objection")
 }
@@ -48,12 +60,21 @@ test "a ruling that's refused says why" with scenarios { check_session("refusals
 
 test "objectors get the last word on a decision" with scenarios { check_session("last-word") }
 
+test "an objection waits again if its answer is withdrawn as a last word, even once set aside"
+    with scenarios {
+  check_session(each("withdrawn-last-word", "waiting-set-aside"))
+}
+
 test "a decision lapses at a condition, an edit or a setting aside" with scenarios {
   check_session("lapses")
 }
 
 test "a newcomer opens and catches up, whenever it joins" with scenarios {
   check_session(each("join-openings", "join-proposal", "join-floor"))
+}
+
+test "an arrival ends each decision, and its opening waits behind an objection" with scenarios {
+  check_session("join-while-waiting")
 }
 
 test "a name that's missing, invisible, taken or like a taken one is refused" with scenarios {
