@@ -32,38 +32,6 @@ test "a session that's put down after every line ends as one that wasn't" with s
   })
 }
 
-test "a ruling is saved whole or not at all, and isn't announced unless it was" with scenarios {
-  with_tool(() => {
-    _ = run_command("j", input: "{setup}{openings}propose Visit.\nagree\npass\n")
-    check_all_or_nothing("j", input: "/decide 1\n", reads: ["j --script"])
-
-    process = start_command("j")
-    expect becomes_true(1s, () => process.stdout().contains("condition WORDS or pass)"))
-    main_host().edit_disk(disk => { disk.free_bytes = 0 })
-    process.type_text("/drop 1\n")
-    expect process.wait_for_exit(1m) == 1
-    expect not process.stdout().contains("Proposal 1 is set aside")
-    expect process.stdout().contains("(You set aside proposal 1 [3].)")
-    expect not saved_script().contains("You set aside")
-  })
-}
-
-test "an arrival is saved whole or not at all, and isn't announced unless it was" with scenarios {
-  with_tool(() => {
-    _ = run_command("j", input: "{setup}{openings}")
-    check_all_or_nothing("j", input: "/join Afraid\n", reads: ["j --script"])
-
-    process = start_command("j")
-    expect becomes_true(1s, () => process.stdout().contains("/script shows it all so far.\n\n"))
-    main_host().edit_disk(disk => { disk.free_bytes = 0 })
-    process.type_text("/join Tired\n")
-    expect process.wait_for_exit(1m) == 1
-    expect not process.stdout().contains("has joined")
-    expect process.stdout().contains("(You bring in Tired.)")
-    expect not saved_script().contains("Tired")
-  })
-}
-
 test "an arrival is told with each decision that it ends, and the journal still opens"
     with scenarios {
   with_tool(() => {
@@ -148,19 +116,6 @@ test "a journal that's begun elsewhere during the setup isn't written over" with
   })
 }
 
-test "an agreement that couldn't be saved isn't announced" with scenarios {
-  with_tool(() => {
-    process = start_command("j")
-    process.type_text("{setup}{openings}propose Visit.\nagree\n")
-    expect becomes_true(1s, () => process.stdout().contains("these are your words"))
-
-    main_host().edit_disk(disk => { disk.free_bytes = 0 })
-    process.type_text("agree\n")
-    expect process.wait_for_exit(1m) == 1
-    expect not process.stdout().contains("Proposal 1 is agreed")
-  })
-}
-
 test "a journal that's deleted during a session isn't brought back" with scenarios {
   with_tool(() => {
     process = start_command("j")
@@ -175,19 +130,57 @@ test "a journal that's deleted during a session isn't brought back" with scenari
   })
 }
 
+// Types what comes earlier, waits for the question, fills the disk and types the line, which can't
+// be saved. Returns all that the session printed.
+fn output_on_full_disk(question: Str, line: Str, earlier: Str = "") -> Text {
+  process = start_command("j")
+  process.type_text(earlier)
+  expect becomes_true(1s, () => process.stdout().contains(question))
+  kept = read_file("j")
+
+  main_host().edit_disk(disk => { disk.free_bytes = 0 })
+  process.type_text("{line}\n")
+  expect process.wait_for_exit(1m) == 1
+  expect read_file("j") == kept
+  process.stdout()
+}
+
 test "if the disk fills up, the line that wasn't saved is given back" with scenarios {
   with_tool(() => {
-    process = start_command("j")
-    process.type_text("{setup}Stay.\n")
-    expect becomes_true(1s, () => process.stdout().contains("Restless, where do you stand?"))
-    kept = read_file("j")
+    output = output_on_full_disk("Restless, where do you stand?", "Go.", earlier: "{setup}Stay.\n")
+    expect output.contains("[1] Cautious says:\n  | Stay.\n\n[2] Restless says:\n  | Go.\n")
+  })
+}
 
-    main_host().edit_disk(disk => { disk.free_bytes = 0 })
-    process.type_text("Go.\n")
-    expect process.wait_for_exit(1m) == 1
-    expect process.stdout()
-      .contains("[1] Cautious says:\n  | Stay.\n\n[2] Restless says:\n  | Go.\n")
-    expect read_file("j") == kept
+test "an agreement that couldn't be saved isn't announced" with scenarios {
+  with_tool(() => {
+    earlier = "{setup}{openings}propose Visit.\nagree\n"
+    output = output_on_full_disk("these are your words", "agree", earlier)
+    expect not output.contains("Proposal 1 is agreed")
+  })
+}
+
+test "a ruling is saved whole or not at all, and isn't announced unless it was" with scenarios {
+  with_tool(() => {
+    _ = run_command("j", input: "{setup}{openings}propose Visit.\nagree\npass\n")
+    check_all_or_nothing("j", input: "/decide 1\n", reads: ["j --script"])
+
+    output = output_on_full_disk("condition WORDS or pass)", "/drop 1")
+    expect not output.contains("Proposal 1 is set aside")
+    expect output.contains("(You set aside proposal 1 [3].)")
+    expect not saved_script().contains("You set aside")
+  })
+}
+
+test "an arrival is saved whole or not at all, and isn't announced unless it was" with scenarios {
+  with_tool(() => {
+    _ = run_command("j", input: "{setup}{openings}")
+    check_all_or_nothing("j", input: "/join Afraid\n", reads: ["j --script"])
+
+    output = output_on_full_disk("/script shows it all so far.\n\n", "/join Tired")
+    expect not output.contains("has joined")
+    expect output.contains("(You bring in Tired.)")
+    expect not saved_script().contains("Tired")
   })
 }
 
