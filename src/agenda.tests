@@ -1,11 +1,7 @@
 import ./journal { Entry, Response }
 import ./samples {
-  agrees, cautious, decides, drops, journal_of, objects, proposes, responds, restless, says, tender,
-}
-
-// The openings are entries 0 to 2.
-fn opened() -> Journal {
-  journal_of([says(cautious, "Stay."), says(restless, "Go."), says(tender, "Mum is here.")])
+  agrees, cautious, decides, drops, journal_of, objects, opened, proposes, responds, restless, says,
+  tender,
 }
 
 fn asks(listener: VoiceId, line: EntryId) -> Turn { :reply(Pairing { listener, line }) }

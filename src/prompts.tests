@@ -1,16 +1,13 @@
 import ./agenda
 import ./samples {
-  agrees, cautious, decides, drops, journal_of, objects, proposes, responds, restless, says, tender,
+  agrees, cautious, decides, drops, objects, opened, proposes, responds, restless, tender,
 }
 
 // Restless's proposal is shown as [4].
 fn proposed() -> Journal {
-  journal_of([
-    says(cautious, "Stay."),
-    says(restless, "Go."),
-    says(tender, "Mum is here."),
-    proposes(restless, 1, "Go in May."),
-  ])
+  var journal = opened()
+  journal.record(proposes(restless, 1, "Go in May."))
+  journal
 }
 
 fn next_prompt(journal: Journal) -> Text {

@@ -13,6 +13,11 @@ pub fn journal_of(entries: [Entry]) -> Journal {
   journal
 }
 
+// The openings are entries 0 to 2, and Restless is about to be asked about Cautious's.
+pub fn opened() -> Journal {
+  journal_of([says(cautious, "Stay."), says(restless, "Go."), says(tender, "Mum is here.")])
+}
+
 pub fn says(voice: VoiceId, take words: Words) -> Entry { Entry { voice, act: :statement(words) } }
 
 pub fn proposes(voice: VoiceId, proposal: ProposalNumber, take words: Words) -> Entry {

@@ -1,5 +1,6 @@
 import ./samples {
-  agrees, cautious, decides, drops, journal_of, objects, proposes, responds, restless, says, tender,
+  agrees, cautious, decides, drops, journal_of, objects, opened, proposes, responds, restless, says,
+  tender,
 }
 
 test "the script shows every entry, what's agreed and what isn't" {
@@ -112,7 +113,7 @@ test "a voice that passed, or only withdrew its objection, isn't said to live wi
 }
 
 test "a script that ends before an objector has stood or withdrawn says that it's unfinished" {
-  var journal = journal_of([says(cautious, "Stay."), says(restless, "Go."), says(tender, "Wait.")])
+  var journal = opened()
   journal.record(objects(restless, 0))
   journal.record(responds(cautious, 3, :pass))
   journal.record(responds(tender, 3, each(:pass, :agree(none))))

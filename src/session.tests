@@ -1,28 +1,17 @@
-import ./samples {
-  afraid, agrees, cautious, decides, journal_of, objects, proposes, restless, says, tender,
-}
-
-// Restless is about to be asked about Cautious's opening.
-fn opened() -> Session {
-  Session(journal_of([
-    says(cautious, "Stay."),
-    says(restless, "Go."),
-    says(tender, "Mum is here."),
-  ]))
-}
+import ./samples { afraid, agrees, cautious, decides, objects, opened, proposes, restless, tender }
 
 fn Session.type_lines(edit self, lines: [Str]) {
   for line in lines { _ = @play(moves.parse(line)) }
 }
 
 test "a move is recorded for the voice whose turn it is" {
-  var session = opened()
+  var session = Session(opened())
   session.type_lines(["object No.", "agree"])
   expect session.journal.entries[3..] == [objects(restless, 0), agrees(cautious, 3)]
 }
 
 test "a voice can't change the subject from an objection" {
-  var session = opened()
+  var session = Session(opened())
   session.type_lines([
     "object No.",
     "propose Wait.",
@@ -35,7 +24,7 @@ test "a voice can't change the subject from an objection" {
 }
 
 test "moves that don't fit are refused" {
-  var session = opened()
+  var session = Session(opened())
   session.type_lines(["propose Go."])
   expect session.play(moves.parse(each("stand", "withdraw"))) fails Problem.out_of_turn
   expect session.play(moves.parse(each("reword 2 Go!", "revisit 2"))) fails Problem.no_such_proposal
@@ -43,7 +32,7 @@ test "moves that don't fit are refused" {
 }
 
 test "the session ends when every voice in a row has nothing to add" {
-  var session = opened()
+  var session = Session(opened())
   session.type_lines(List.filled(6, "agree"))
   expect session.play(moves.parse("agree")) fails Problem.out_of_turn
 
@@ -55,7 +44,7 @@ test "the session ends when every voice in a row has nothing to add" {
 }
 
 test "a ruling that's refused gives the first reason that applies" {
-  var session = opened()
+  var session = Session(opened())
   session.type_lines(["propose Go.", "agree", "agree", "agree", "propose Stay."])
   session.rule(:decide, 1)
   session.rule(:drop, 2)
@@ -71,7 +60,7 @@ test "a ruling that's refused gives the first reason that applies" {
 }
 
 test "a decision waits for each voice that's to be asked, in the order that they were named" {
-  var session = opened()
+  var session = Session(opened())
   session.type_lines(["propose Go.", "agree"])
 
   // Tender is asked next, but Restless was named before it.
@@ -86,7 +75,7 @@ test "a decision waits for each voice that's to be asked, in the order that they
 }
 
 test "a ruling restarts the floor's round" {
-  var session = opened()
+  var session = Session(opened())
   session.type_lines(List.filled(6, "agree") + ["propose Go.", "pass", "pass", "pass"])
   first = session.turn()
   session.type_lines(["pass", "pass"])
@@ -95,7 +84,7 @@ test "a ruling restarts the floor's round" {
 }
 
 test "a name that's taken is refused, and doesn't restart the floor's round" {
-  var session = opened()
+  var session = Session(opened())
   session.type_lines(List.filled(6, "agree") + ["pass"])
   before = copy session
   expect session.join("tENDER") fails journal.Problem.name_is_taken
@@ -103,7 +92,7 @@ test "a name that's taken is refused, and doesn't restart the floor's round" {
 }
 
 test "a newcomer's opening waits while an objection has no answer" {
-  var session = opened()
+  var session = Session(opened())
   session.type_lines(["object No.", "pass"])
   session.join("Afraid")
   expect session.turn() == :reply(Pairing { listener: tender, line: 3 })
@@ -116,7 +105,7 @@ test "a newcomer's opening waits while an objection has no answer" {
 }
 
 test "only the newcomer is asked about a proposal that was agreed" {
-  var session = opened()
+  var session = Session(opened())
   session.type_lines(List.filled(6, "agree") + ["propose Go.", "agree", "agree", "agree"])
   session.join("Afraid")
   expect not proposals.is_agreed(session.journal, 1)
