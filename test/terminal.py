@@ -1,6 +1,8 @@
 #!/usr/bin/env python3
 # Types long lines at a real terminal, which on Linux echoes all of a line and then passes on only
-# its start.
+# its start. Wherever words are typed, they have to be kept whole or refused.
+import collections
+import functools
 import json
 import os
 import pty
@@ -9,16 +11,23 @@ import subprocess
 import sys
 import termios
 
-if sys.platform != "linux":
-    with open(os.environ["SKIP_FILE"], "w") as reason:
-        reason.write("this is about Linux's terminals")
-    sys.exit()
-
 # README.md gives both limits.
 MAX_LINE_BYTES = 3000
 MAX_ERASED_BYTES = 1094
 
 BACKSPACE, CTRL_D, CTRL_W, BYTE_ORDER_MARK = "\x7f", "\x04", "\x17", "\ufeff"
+
+# Somewhere that words are typed: the lines before them, what their line begins with, and the lines
+# that finish the setup.
+Place = collections.namedtuple("Place", "before verb after")
+
+SETUP = ("Move?", "Cautious", "Restless", "")
+QUESTION = Place((), "", SETUP)
+NAME = Place(SETUP[:1], "", SETUP[1:])
+OPENING = Place(SETUP, "", ())
+JOIN = Place(SETUP, "/join ", ())
+MOVE = Place(SETUP + ("Stay.", "Go."), "propose ", ())
+PLACES = [QUESTION, NAME, OPENING, JOIN, MOVE]
 
 
 # Returns what the program printed, and the journal that it saved.
@@ -32,7 +41,7 @@ def type_lines(lines):
 
     os.close(terminal)
     with open(keyboard, "wb") as keys:
-        keys.write("".join(line + "\n" for line in lines + ["/end"]).encode())
+        keys.write("".join(line + "\n" for line in [*lines, "/end"]).encode())
         keys.flush()
         assert program.wait(timeout=30) == 0
 
@@ -43,54 +52,55 @@ def type_lines(lines):
     return result
 
 
-printed, journal = type_lines(["Move?", "Cautious", "Restless", "", "word " * 1200 + "But no."])
-assert journal["entries"] == [], "a line was recorded without its end"
-assert "may have cut it short" in printed
-
-# The terminal has cut each of these, though none arrives at the size where it cuts.
-setup = ["Move?", "Cautious", "Restless", ""]
-paste = "word " * 1000 + "But no."
-for lines in [
-    setup + [paste + BACKSPACE],
-    setup + [paste + CTRL_W],
-    setup + ["I " + CTRL_D + paste],
-    [BYTE_ORDER_MARK + paste] + setup,
-]:
-    printed, journal = type_lines(lines)
-    assert "word" not in json.dumps(journal), "an edited line was recorded without its end"
-    assert "may have cut it short" in printed
+@functools.lru_cache(maxsize=None)
+def journal_without_line(place):
+    _, journal = type_lines(place.before + place.after)
+    assert len(journal["entries"]) == len(place.before[len(SETUP) :]), "an entry was made up"
+    return journal
 
 
-# Wherever words are typed, they're kept whole if they fit, and are otherwise refused with the
-# reason. The keys are typed after `before`, and leave the verb and the words on the screen.
+# The keys leave the place's verb and the words on the screen. The words are kept whole if that line
+# fits. Otherwise it's refused with the reason, and no part of it is recorded.
 def check(place, keys, words, case):
-    before, verb, after = place
-    printed, journal = type_lines(before + [keys] + after)
-    saved = json.dumps(journal, ensure_ascii=False)
-    case = f"{case} after {before}"
-    if "BEGIN" in saved:
-        assert f'"{words}"' in saved, f"{case} weren't kept whole"
+    printed, journal = type_lines([*place.before, keys, *place.after])
+    case = f"{case}, after {place.before}"
+    if len((place.verb + words).encode()) <= MAX_LINE_BYTES:
+        assert f'"{words}"' in json.dumps(journal, ensure_ascii=False), f"not kept whole: {case}"
     else:
-        assert "may have cut it short" in printed, f"{case} were dropped with no reason"
-
-    fits = len((verb + words).encode()) <= MAX_LINE_BYTES
-    assert ("BEGIN" in saved) == fits, f"{case} were on the wrong side of the limit"
+        assert journal == journal_without_line(place), f"recorded, though too long: {case}"
+        assert "may have cut it short" in printed, f"dropped with no reason: {case}"
 
 
-places = [
-    ([], "", setup),
-    (setup[:1], "", setup[1:]),
-    (setup, "", []),
-    (setup, "/join ", []),
-    (setup + ["Stay.", "Go."], "propose ", []),
-]
+def check_sizes_around_the_limits():
+    for place in PLACES:
+        for filler in ["x", " ", "é", "語"]:
+            for size in [100, 1024, *range(2999, 3003), *range(4093, 4099), 9000]:
+                room = size - len(place.verb + "BEGIN" + "END")
+                count, spare = divmod(room, len(filler.encode()))
+                words = "BEGIN" + "x" * spare + filler * count + "END"
+                check(place, place.verb + words, words, f"{size} bytes of {filler!r}")
 
-# Pastes, edits and Ctrl-Ds in any order.
-rng = random.Random(1)
-for run in range(300):
-    place = before, verb, _ = rng.choice(places)
+
+# The terminal cuts each of these, though only the first arrives at the size where it cuts.
+def check_lines_that_were_cut():
+    paste = "word " * 1200 + "But no."
+    check(OPENING, paste, paste, "a paste")
+
+    paste = "word " * 1000 + "But no."
+    check(OPENING, paste + BACKSPACE, paste[:-1], "a paste and a Backspace")
+    check(OPENING, paste + CTRL_W, paste[: -len("no.")], "a paste and a Ctrl-W")
+    check(OPENING, "I " + CTRL_D + paste, "I " + paste, "a Ctrl-D and a paste")
+    check(QUESTION, BYTE_ORDER_MARK + paste, paste, "a paste with a byte-order mark")
+
+    paste = "BEGIN" + "x" * 5000
+    erasures = BACKSPACE * MAX_ERASED_BYTES
+    check(QUESTION, paste + erasures, paste[:-MAX_ERASED_BYTES], "the most that may be erased")
+
+
+# Pastes, edits and Ctrl-Ds in any order. Returns the keys, and the words that they leave.
+def draw_keys(rng, place):
     words, erased = "BEGIN", 0
-    keys = ("" if before else rng.choice(["", BYTE_ORDER_MARK])) + verb + words
+    keys = ("" if place.before else rng.choice(["", BYTE_ORDER_MARK])) + place.verb + words
     for _ in range(rng.randint(1, 3)):
         pasted = "".join(f" w{rng.randrange(1000):03}" for _ in range(rng.randint(220, 1000)))
         keys += rng.choice(["", CTRL_D]) + pasted
@@ -103,17 +113,21 @@ for run in range(300):
             keys += key
             words = words[:-1] if key == BACKSPACE else words[: words.rindex("w")]
 
-    check(place, keys + "END", words + "END", f"the keys of run {run}")
+    return keys + "END", words + "END"
 
-for place in places:
-    verb = place[1]
-    for filler in ["x", " ", "é", "語"]:
-        for size in [100, 1024, *range(2999, 3003), *range(4093, 4099), 9000]:
-            room = size - len(verb + "BEGIN" + "END")
-            count, spare = divmod(room, len(filler.encode()))
-            words = "BEGIN" + "x" * spare + filler * count + "END"
-            check(place, verb + words, words, f"{size} bytes of {filler!r}")
 
-# The most that README.md says can be erased from a line that was cut.
-words = "BEGIN" + "x" * 5000
-check(places[0], words + BACKSPACE * MAX_ERASED_BYTES, words[:-MAX_ERASED_BYTES], "the erasures")
+def check_drawn_edits():
+    rng = random.Random(1)
+    for run in range(300):
+        place = rng.choice(PLACES)
+        keys, words = draw_keys(rng, place)
+        check(place, keys, words, f"the keys of run {run}")
+
+
+if sys.platform == "linux":
+    check_sizes_around_the_limits()
+    check_lines_that_were_cut()
+    check_drawn_edits()
+else:
+    with open(os.environ["SKIP_FILE"], "w") as reason:
+        reason.write("this is about Linux's terminals")
