@@ -2,6 +2,7 @@
 # A session far longer than anyone would type, with 30 voices and a line of a megabyte, is saved
 # whole and reads back the same.
 set -eu
+. "$(dirname "$0")/hold_session.sh"
 
 awk 'BEGIN {
   print "Should I move?"
@@ -18,8 +19,6 @@ awk 'BEGIN {
   }
 }' > in
 
-"$PROGRAM" journal.json < in | sed -n '/^A CHOIR OF ONE$/,$p' > ended
-"$PROGRAM" journal.json --script > saved
-cmp ended saved
+hold_session
 grep -q '^\[600\] ' saved
 grep -q '^  | word .* end\.$' saved

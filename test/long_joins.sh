@@ -2,6 +2,7 @@
 # A long session in which 100 voices join, each after a decision, is saved whole and reads back the
 # same.
 set -eu
+. "$(dirname "$0")/hold_session.sh"
 
 awk 'BEGIN {
   print "Should I move?\nCautious\nRestless\n\nStay.\nGo.\npropose Visit.\nagree\nagree\n/decide 1"
@@ -10,10 +11,7 @@ awk 'BEGIN {
   }
 }' > in
 
-"$PROGRAM" journal.json < in > out
-sed -n '/^A CHOIR OF ONE$/,$p' out > ended
-"$PROGRAM" journal.json --script > saved
-cmp ended saved
+hold_session
 test "$(grep -c '^Your decision on proposal 1 has lapsed\.$' out)" = 100
 test "$(grep -c '^Proposal 1 is agreed' out)" = 101
 grep -q '^Voices: Cautious, Restless, Late 1, .*, Late 100$' saved

@@ -2,6 +2,7 @@
 # A long session that decides on or sets aside each of 200 proposals is saved whole and reads back
 # the same.
 set -eu
+. "$(dirname "$0")/hold_session.sh"
 
 awk 'BEGIN {
   print "Should I move?\nCautious\nRestless\n\nStay.\nGo."
@@ -12,10 +13,7 @@ awk 'BEGIN {
   }
 }' > in
 
-"$PROGRAM" journal.json < in > out
-sed -n '/^A CHOIR OF ONE$/,$p' out > ended
-"$PROGRAM" journal.json --script > saved
-cmp ended saved
+hold_session
 test "$(grep -c 'has been decided on\. Does your objection' out)" = 100
 test "$(sed -n '/^DECIDED$/,/^AGREED$/p' saved | grep -c '| Plan')" = 100
 test "$(sed -n '/^SET ASIDE$/,$p' saved | grep -c '| Plan')" = 100
