@@ -2,6 +2,7 @@
 // tallies as the lines are typed, and works out each turn for itself.
 import random
 import ./agenda { Turn }
+import ./commands
 import ./journal { Journal }
 import ./moves
 import ./pairings { Pairing }
@@ -530,7 +531,8 @@ fn Model.follow(edit self, journal: Journal, line: Line) {
 }
 
 fn rule(edit session: Session, edit model: Model, verb: Verb, proposal: Int) {
-  ruling = moves.named_ruling("/{verb.name} {proposal}") else panic("not a ruling")
+  some(:rule(ruling, number)) = commands.parse("/{verb.name} {proposal}") else panic("not a ruling")
+  expect number == proposal
   if proposal > model.proposals.size {
     expect session.rule(ruling, proposal) fails sessions.Problem.no_such_proposal
     return
@@ -550,7 +552,8 @@ fn join(edit session: Session, edit model: Model) {
   newcomer = model.voice_count
   for voice in 0..newcomer { expect session.join("VOICE{voice}") fails :name_is_taken }
 
-  session.join(moves.joining_name("/join Voice{newcomer}"))
+  some(:join(name)) = commands.parse("/join Voice{newcomer}") else panic("not an arrival")
+  session.join(name)
   line = Line { voice: writer, verb: :join, about: none, proposal: none, newcomer }
   model.follow(session.journal, line)
 }

@@ -1,8 +1,7 @@
-// Reads what the writer types as a voice, or to rule or bring a voice in. The first word says what
-// kind of move it is, so the journal never has to guess at what the rest means.
+// Reads what the writer types as a voice. The first word says what kind of move it is, so the
+// journal never has to guess at what the rest means.
 import unicode
-import ./journal { ProposalNumber, Response, Ruling }
-import ./names
+import ./journal { ProposalNumber, Response }
 import ./words { Words }
 
 pub type Move =
@@ -15,8 +14,6 @@ pub type Move =
 pub table Problem       | message: Str {
   unknown_verb          | "Begin with a word that says what this voice is doing."
   needs_number          | "Give the proposal's number, as in: reword 1 Go in June, or: revisit 1"
-  ruling_needs_number   | "Give the proposal's number, as in /decide 1 or /drop 1."
-  needs_name            | "Give the voice's name, as in /join Afraid."
   extra_words           | "That move takes no words, and they'd be lost."
   conditional_agreement | "That sounds like a condition. If it is, begin with: condition"
 }
@@ -36,7 +33,7 @@ pub fn Move.words(self) -> Str? {
 
 pub fn parse(line: Str) -> Move {
   words.refuse_control_characters(line)
-  (verb, rest) = split_first_word(line)
+  (verb, rest) = words.split_first(line)
   match verb.lower_ascii().trim_end_chars(ascii_set(":,.!")) {
     "agree" => :respond(:agree(agreement_words(rest)))
     "object" => :respond(:object(words.from_typed(rest)))
@@ -47,49 +44,15 @@ pub fn parse(line: Str) -> Move {
     "say" => :say(words.from_typed(rest))
     "propose" => :propose(words.from_typed(rest))
     "reword" => {
-      (number, wording) = split_first_word(rest)
+      (number, wording) = words.split_first(rest)
       :reword(proposal_number(number) else fail Problem.needs_number, words.from_typed(wording))
     }
     "revisit" => {
-      (number, extra) = split_first_word(rest)
+      (number, extra) = words.split_first(rest)
       without_words(:revisit(proposal_number(number) else fail Problem.needs_number), extra)
     }
     else => fail Problem.unknown_verb
   }
-}
-
-// The ruling that the line begins with, whatever follows it.
-pub fn named_ruling(line: Str) -> Ruling? {
-  (command, _) = split_first_word(line)
-  Ruling.from_name((try command.strip_prefix("/")).lower_ascii())
-}
-
-// The number in a line such as "/decide 1".
-pub fn ruled_proposal(line: Str) -> ProposalNumber {
-  words.refuse_control_characters(line)
-  (_, rest) = split_first_word(line)
-  (number, extra) = split_first_word(rest)
-  proposal = proposal_number(number) else fail Problem.ruling_needs_number
-  if not extra.is_empty() { fail Problem.extra_words }
-  proposal
-}
-
-pub fn is_join(line: Str) -> Bool {
-  (command, _) = split_first_word(line)
-  command.lower_ascii() == "/join"
-}
-
-// The name in a line such as "/join Afraid". As in the setup, a command is never a name.
-pub fn joining_name(line: Str) -> Words {
-  words.refuse_control_characters(line)
-  (_, rest) = split_first_word(line)
-  name = unicode.trim(rest)
-  if names.is_invisible(name) or name.starts_with("/") { fail Problem.needs_name }
-  words.from_typed(name)
-}
-
-fn split_first_word(line: Str) -> (Str, Str) {
-  unicode.split_prefix_where(unicode.trim(line), c => not c.is_space())
 }
 
 fn agreement_words(rest: Str) -> Words? {
@@ -112,6 +75,6 @@ fn without_words(take move: Move, rest: Str) -> Move {
   move
 }
 
-fn proposal_number(word: Str) -> ProposalNumber? {
+pub fn proposal_number(word: Str) -> ProposalNumber? {
   ProposalNumber.of(try word.trim_suffix(":").to_int())
 }

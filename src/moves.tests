@@ -76,27 +76,3 @@ test "a move's words are the ones that were typed" (typed: Words) {
   verb = each("object", "condition", "say", "propose", "reword 1")
   expect parse("{verb} {typed}").words() == unicode.trim(typed)
 }
-
-test "a ruling is a slash, its name and a proposal's number" {
-  expect named_ruling(each("/decide 2", " /DECIDE\t2 ", "/decide")) == :decide
-  expect named_ruling("/drop it") == :drop
-  expect named_ruling(each("decide 2", "/ decide 2", "/decide2", "/decided 2", "/end", "")) is none
-
-  expect ruled_proposal(each("/decide 2", " /drop\t2: ")) == 2
-  expect ruled_proposal(
-    each("/decide", "/drop 0", "/drop -1", "/decide it now", "/decide 0 today")
-  ) fails Problem.ruling_needs_number
-  expect ruled_proposal(each("/decide 1 today", "/drop 1 2")) fails Problem.extra_words
-  expect ruled_proposal("/drop 1\u{c}") fails words.Problem.control_character
-}
-
-test "a newcomer's name is the rest of the line, and is one that the setup would take" {
-  expect is_join(each("/join Afraid", " /JOIN\tAfraid", "/join"))
-  expect not is_join(each("join Afraid", "/ join Afraid", "/joinAfraid", "/joined", ""))
-
-  expect joining_name(" /join \u{3000}The  loyal/true one\t") == "The  loyal/true one"
-  expect joining_name(each("/join", "/join \t", "/join /help")) fails Problem.needs_name
-  expect joining_name(
-    each("/join A\u{1b}[D", "/join\u{b}Afraid", "/join Afraid\u{c}")
-  ) fails words.Problem.control_character
-}

@@ -1,20 +1,20 @@
 // Holds the conversation on standard input and output, a whole line at a time.
 import io
-import unicode
 import ./agenda { Turn }
+import ./commands { Command }
 import ./journal { Journal }
-import ./moves
+import ./moves { Move }
 import ./names
 import ./prompts
 import ./script
 import ./session as sessions { Session }
 import ./words { Words }
 
-// A line that begins with a slash is the writer speaking to the journal, and is never a voice's.
-// Only a ruling or an arrival is recorded.
-type Command = help | status | script | end
-
-type Input = text(Text) | writers_line(Text) | command(Command) | closed
+type Input =
+  | text(Text)
+  | command(Command)
+  | mistyped_command(reason: Text)  // Its name is right, but the rest of its line isn't.
+  | closed
 
 // A Linux terminal echoes all of a long line, but keeps only 4,095 bytes. This limit is well below
 // that, so that a line that was cut is still over it after some editing.
@@ -38,10 +38,21 @@ fn read_input(edit reader: io.Reader) -> Input {
       continue
     }
 
-    name = unicode.trim(line).strip_prefix("/") else return :text(line)
-    if Command.from_name(name.lower_ascii()) is some(command) { return :command(command) }
-    if moves.named_ruling(line) is not none or moves.is_join(line) { return :writers_line(line) }
-    show("The commands are /help, /status, /script, /decide N, /drop N, /join NAME and /end.")
+    command = commands.parse(line) catch problem {
+      reason: Text = match problem {
+        commands.Problem(:unknown) => {
+          show(commands.Problem.unknown.message)
+          continue
+        }
+        commands.Problem(p) => p.message
+        moves.Problem(p) => p.message
+        words.Problem(p) => p.message
+      }
+
+      return :mistyped_command(reason)
+    }
+
+    return :command(command else return :text(line))
   }
 }
 
@@ -76,7 +87,7 @@ fn read_plain_line(edit reader: io.Reader) -> Text? {
   loop {
     match read_input(edit reader) {
       :closed | :command(:end) => return none
-      :command(:help | :status | :script) | :writers_line(_) =>
+      :command(_) | :mistyped_command(_) =>
         show("First name the decision and the voices, or /end to leave.")
       :text(line) => return words.from_typed(line) catch problem {
         if problem is :blank { return "" }
@@ -116,46 +127,46 @@ pub fn converse<E>(
 fn take_turn(edit reader: io.Reader, edit session: Session, turn: Turn) -> Bool {
   var was_warned = false
   loop {
-    match read_input(edit reader) {
-      :closed => return false
-      :command(:end) => {
-        if was_warned { return false }
-        show(prompts.warning_before_end(session.journal) else return false)
-        was_warned = true
-        continue
-      }
-      :command(:help) => show("\n{prompts.help}")
-      :command(:status) => show("\n{script.standing(session.journal)}")
-      :command(:script) => show("\n{script.text(session.journal)}")
-      :text(line) | :writers_line(line) => play_line(edit session, turn, line) catch problem {
-        message: Text = match problem {
-          words.Problem(p) => p.message
-          moves.Problem(p) => p.message
-          journal.Problem(p) => p.message
-          sessions.Problem(p) => p.message
-          sessions.Refusal(refusal) => prompts.for_refusal(session.journal, refusal)
+    input = read_input(edit reader)
+    {
+      match input {
+        :closed => return false
+        :command(:end) => {
+          if was_warned { return false }
+          show(prompts.warning_before_end(session.journal) else return false)
+          was_warned = true
+          continue
         }
-
-        show("{message} Nothing was recorded. Try again, or /help.")
-        continue
+        :command(:help) => show("\n{prompts.help}")
+        :command(:status) => show("\n{script.standing(session.journal)}")
+        :command(:script) => show("\n{script.text(session.journal)}")
+        :command(:rule(ruling, proposal)) => session.rule(ruling, proposal)
+        :command(:join(name)) => session.join(name)
+        :mistyped_command(reason) => {
+          refuse(reason)
+          continue
+        }
+        :text(line) => _ = session.play(move_for(turn, line))
       }
+    } catch problem {
+      refuse(match problem {
+        words.Problem(p) => p.message
+        moves.Problem(p) => p.message
+        journal.Problem(p) => p.message
+        sessions.Problem(p) => p.message
+        sessions.Refusal(refusal) => prompts.for_refusal(session.journal, refusal)
+      })
+
+      continue
     }
 
     return true
   }
 }
 
-fn play_line(edit session: Session, turn: Turn, line: Str) {
-  if moves.is_join(line) { return session.join(moves.joining_name(line)) }
-  if moves.named_ruling(line) is some(ruling) {
-    return session.rule(ruling, moves.ruled_proposal(line))
-  }
-
-  move: moves.Move = if turn is :opening(_) {
-    :say(words.from_typed(line))
-  } else {
-    moves.parse(line)
-  }
-
-  _ = session.play(move)
+// An opening is the whole line, even if it reads like a move.
+fn move_for(turn: Turn, line: Str) -> Move {
+  if turn is :opening(_) { :say(words.from_typed(line)) } else { moves.parse(line) }
 }
+
+fn refuse(reason: Str) { show("{reason} Nothing was recorded. Try again, or /help.") }

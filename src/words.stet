@@ -28,6 +28,11 @@ pub fn from_typed(typed: Str) -> Words {
   Words.of(unicode.trim(typed)) else fail Problem.blank
 }
 
+// Returns the line's first word, and all that follows it but the space at its end.
+pub fn split_first(line: Str) -> (Str, Str) {
+  unicode.split_prefix_where(unicode.trim(line), c => not c.is_space())
+}
+
 test "words lose only the space around them" {
   expect from_typed("  I  want\tto GO…  ") == "I  want\tto GO…"
   expect from_typed("שלום\u{200f}!") == "שלום\u{200f}!"
