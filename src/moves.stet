@@ -23,14 +23,6 @@ const conditional_openings: List<Text> = [
   "if", "only if", "but only", "unless", "provided", "as long as",
 ]
 
-pub fn Move.words(self) -> Str? {
-  match self {
-    :say(words) | :propose(words) | :reword(_, words) => words
-    :respond(response) => response.words()
-    :revisit(_) => none
-  }
-}
-
 pub fn parse(line: Str) -> Move {
   words.refuse_control_characters(line)
   (verb, rest) = words.split_first(line)

@@ -72,7 +72,10 @@ test "a yes that only looks conditional is kept as it was typed" {
 }
 
 test "a move's words are the ones that were typed" (typed: Words) {
-  if unicode.trim(typed).is_empty() { return }
-  verb = each("object", "condition", "say", "propose", "reword 1")
-  expect parse("{verb} {typed}").words() == unicode.trim(typed)
+  kept = Words.of(unicode.trim(typed)) else return
+  expect parse("object {typed}") == :respond(:object(kept))
+  expect parse("condition {typed}") == :respond(:condition(kept))
+  expect parse("say {typed}") == :say(kept)
+  expect parse("propose {typed}") == :propose(kept)
+  expect parse("reword 1 {typed}") == :reword(1, kept)
 }
