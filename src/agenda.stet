@@ -7,7 +7,7 @@ import ./proposals
 import ./rulings
 
 pub type Turn =
-  | opening(VoiceId)     // The voice says where it stands.
+  | opening(VoiceId)     // The voice gives its first line.
   | reply(Pairing)       // The listener agrees, objects or sets a condition.
   | reconsider(EntryId)  // The voice that raised this objection stands by it or withdraws it.
   | floor(VoiceId)       // Nothing is owed, so the voice may add what it likes.
@@ -167,7 +167,7 @@ fn dispute_to_reconsider(journal: Journal) -> Turn? {
   for id in reverse 0..journal.entries.size {
     if not objections.is_dispute(journal, id) { continue }
     if objections.has_new_answer(journal, id)
-        or (decision is some(made) and not objections.has_stood_since(journal, id, made)) {
+        or (decision is some(made) and not objections.was_stood_by_since(journal, id, made)) {
       return :reconsider(id)
     }
   }

@@ -157,7 +157,7 @@ test "a decision gives each objector the last word, newest first, before any oth
   expect next_turn(journal) is some(:reply(pairing)) and pairing.line == 21
 }
 
-test "the last word is on the latest decision that stands" {
+test "the last word is on the latest decision that's in force" {
   var journal = two_disputes()
   journal.record(proposes(tender, 2, "Tell Mum."))
   for voice in 0..3 { journal.record(agrees(voice, 21)) }

@@ -5,7 +5,7 @@ import ./journal { Journal }
 import ./objections { nobody_has_answered, still_answers, still_divides, was_withdrawn }
 import ./pairings { Pairing, times_replied }
 import ./proposals { is_latest_wording }
-import ./rulings { lies_aside, still_stands }
+import ./rulings { lies_aside, is_in_force }
 
 pub spec fn is_due(journal: Journal, pairing: Pairing) -> Bool {
   Pairing { listener, line } = pairing
@@ -74,10 +74,10 @@ pub spec fn is_next(journal: Journal, chosen: Pairing) -> Bool {
   }
 }
 
-// The objection remains, and its voice hasn't stood by it since some decision that stands.
+// The objection remains, and its voice hasn't stood by it since some decision that's in force.
 pub spec fn is_owed_last_word(journal: Journal, objection: Int) -> Bool {
   still_divides(journal, objection) and any decision in 0..journal.entries.size {
-    still_stands(journal, decision) and every later, entry in journal.entries {
+    is_in_force(journal, decision) and every later, entry in journal.entries {
       not (later > decision and entry.act is :response(to, :stand) and to == objection)
     }
   }
@@ -102,7 +102,7 @@ pub spec fn has_settled(journal: Journal, voice: Int, wording: Int) -> Bool {
   }
 }
 
-// The voice has passed on the objection, or given it an answer that still stands.
+// The voice has passed on the objection, or given it an answer that hasn't been withdrawn.
 pub spec fn has_heard(journal: Journal, voice: Int, objection: Int) -> Bool {
   any id, entry in journal.entries {
     is_response(journal, id, voice, objection)

@@ -38,7 +38,7 @@ type Proposal {
   accepted: Map<Int, Int> = Map(),  // From a voice to the line in which it said yes.
   objections: List<Int> = [],       // Those that remain, oldest first.
   settled: Set<Int> = Set(),        // The voices that aren't to be asked about this wording again.
-  decision: Int? = none,            // The line that decided on it, while that stands.
+  decision: Int? = none,            // The line that decided on it, while that's in force.
   is_aside: Bool = false,
 }
 
@@ -195,7 +195,7 @@ fn Model.ask(self, due: [(Int, Int)]) -> Turn? {
   :reply(Pairing { listener, line })
 }
 
-// The proposal whose decision is the latest that stands.
+// The proposal whose decision is the latest that's in force.
 fn Model.last_decided(self) -> Proposal? {
   @proposals
     .filter(proposal => proposal.decision is not none)
@@ -362,7 +362,7 @@ fn Model.check_remarks(self, prompt: Str, turn: Turn, voice: Int, about: Int) {
     == (has_objected or (turn is :reconsider(_) and not is_waiting and not is_last_word))
   expect prompt.contains("has been decided on") == is_last_word
   if is_last_word {
-    wording = @last_decided()?.wording else panic("no decision stands")
+    wording = @last_decided()?.wording else panic("no decision is in force")
     expect @quoted_lines(prompt)[..2] == [wording, about]
     expect prompt.contains(", proposal {@lines[wording].proposal else 0} has been decided on.")
   }
@@ -452,9 +452,9 @@ fn Model.check_set_aside(self, shown: Str?) {
 
 fn Model.check_script(self, journal: Journal) {
   whole = script.text(journal)
-  (top, some(standing)) = whole.cut_text("\nAGREED\n") else panic("no heading")
+  (top, some(summary)) = whole.cut_text("\nAGREED\n") else panic("no heading")
   (conversation, decided) = top.cut_text("\nDECIDED\n")
-  (agreed, some(bottom)) = standing.cut_text("\nREMAINING DISAGREEMENTS\n") else panic("no heading")
+  (agreed, some(bottom)) = summary.cut_text("\nREMAINING DISAGREEMENTS\n") else panic("no heading")
   (remaining, aside) = bottom.cut_text("\nSET ASIDE\n")
   names = List.filled_by(@voice_count, voice => "Voice{voice}")
   expect conversation.contains("\nVoices: {names.join(", ")}\n")
@@ -516,13 +516,13 @@ fn Model.refusal(self, verb: Verb, number: Int) -> Refusal? {
 
 // Adds a line that the session has just recorded, and checks what the journal says of it.
 fn Model.follow(edit self, journal: Journal, line: Line) {
-  stood = @proposals.map(proposal => proposal.decision is not none)
+  was_decided = @proposals.map(proposal => proposal.decision is not none)
   @add(line)
   expect prompts.news(journal) == @news()
 
   var lapses = List<Text>()
-  for index, did_stand in stood {
-    if did_stand and @proposals[index].decision is none {
+  for index, had_decision in was_decided {
+    if had_decision and @proposals[index].decision is none {
       lapses.push("Your decision on proposal {index + 1} has lapsed.")
     }
   }
@@ -576,7 +576,7 @@ fn play(edit session: Session, edit model: Model, turn: Turn, verb: Verb, propos
     expect quoted.has(line)
     model.check_remarks(prompt, turn, voice, line)
 
-    // An objection is replayed with every answer that still stands, and with no other.
+    // An objection is replayed with every answer that hasn't been withdrawn, and with no other.
     if model.lines[line].verb is :object | :condition {
       expect quoted.filter(id => model.lines[id].about == line) == model.answers(line)
     }

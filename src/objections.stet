@@ -1,8 +1,8 @@
 // What has become of each objection or condition.
 import ./journal { EntryId, Journal, VoiceId }
 
-// The rule in the spec's terms: the objection needs an answer that still stands, unless it's
-// withdrawn itself.
+// The rule in the spec's terms: the objection needs an answer that hasn't been withdrawn, unless
+// it's withdrawn itself.
 pub spec fn nobody_has_answered(journal: Journal, id: Int) -> Bool {
   0 <= id < journal.entries.size
     and journal.entries[id].act is :response(_, :object(_) | :condition(_))
@@ -36,7 +36,7 @@ pub spec fn still_divides(journal: Journal, id: Int) -> Bool {
     and not has_given_way(journal, target, id)
 }
 
-// Of the voice's answers to the objection that still stand, the latest agrees with it.
+// Of the voice's answers to the objection that haven't been withdrawn, the latest agrees with it.
 spec fn has_given_way(journal: Journal, voice: Int, objection: Int) -> Bool {
   any id, entry in journal.entries {
     entry.voice == voice
@@ -101,12 +101,12 @@ pub fn last_answer_from(journal: Journal, voice: VoiceId, objection: EntryId) ->
 }
 
 // Says whether the objector has stood by its objection after that entry.
-pub fn has_stood_since(journal: Journal, objection: EntryId, since: EntryId) -> Bool {
+pub fn was_stood_by_since(journal: Journal, objection: EntryId, since: EntryId) -> Bool {
   journal.entries[since + 1..].any(entry => entry.act is :response(to, :stand) and to == objection)
 }
 
 pub fn has_new_answer(journal: Journal, id: EntryId) -> Bool {
-  answers(journal, id).last() is some(answer) and not has_stood_since(journal, id, answer)
+  answers(journal, id).last() is some(answer) and not was_stood_by_since(journal, id, answer)
 }
 
 pub fn is_withdrawn(journal: Journal, id: EntryId) -> Bool {

@@ -33,7 +33,7 @@ pub fn wordings(journal: Journal, wanted: Part) -> List<EntryId> {
   found
 }
 
-// The wordings on which a decision stands. Each is also in one of the parts.
+// The wordings on which a decision is in force. Each is also in one of the parts.
 pub fn decided(journal: Journal) -> List<EntryId> {
   claim every id: EntryId { result.has(id) == is_decided_wording(journal, id) }
 
@@ -46,7 +46,7 @@ pub fn decided(journal: Journal) -> List<EntryId> {
           and number <= done)
     }
 
-    if rulings.standing_decision(journal, proposal) is not none { found.push(wording) }
+    if rulings.decision_in_force(journal, proposal) is not none { found.push(wording) }
   }
 
   found
@@ -73,7 +73,7 @@ pub fn other_objections(journal: Journal) -> List<EntryId> {
 fn is_shown_with_proposal(journal: Journal, objection: EntryId, line: EntryId) -> Bool {
   require objection < journal.entries.size
   claim if journal.entries[objection].act is :response(to, _) and to == line {
-    result == stands_against_proposal(journal, objection)
+    result == remains_against_proposal(journal, objection)
   }
 
   journal.entries[line].act is :wording(proposal, _)
@@ -84,7 +84,7 @@ fn is_shown_with_proposal(journal: Journal, objection: EntryId, line: EntryId) -
 
 // An objection can't be hidden by listing its proposal as agreed. The other parts quote it.
 pub proof fn an_objection_keeps_its_proposal_open(journal: Journal, id: EntryId) {
-  require stands_against_proposal(journal, id)
+  require remains_against_proposal(journal, id)
   claim journal.entries[id].act is :response(to, _)
     and is_proposal(journal, to, if lies_aside(journal, to) { :set_aside } else { :open })
 
@@ -96,7 +96,7 @@ pub proof fn an_objection_keeps_its_proposal_open(journal: Journal, id: EntryId)
 
 spec fn remains_by_itself(journal: Journal, id: Int) -> Bool {
   (nobody_has_answered(journal, id) or still_divides(journal, id))
-    and not stands_against_proposal(journal, id)
+    and not remains_against_proposal(journal, id)
 }
 
 // The entry is the current wording of one of the part's proposals.
@@ -118,7 +118,7 @@ spec fn is_decided_wording(journal: Journal, id: Int) -> Bool {
     and is_decided(journal, proposal)
 }
 
-spec fn stands_against_proposal(journal: Journal, id: Int) -> Bool {
+spec fn remains_against_proposal(journal: Journal, id: Int) -> Bool {
   journal.entries.get(id) is some(entry)
     and entry.act is :response(to, _)
     and journal.entries.get(to) is some(line)

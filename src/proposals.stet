@@ -1,5 +1,5 @@
-// Where each voice stands on each proposal. A voice replies to a wording and not to a proposal, so
-// an edit leaves every earlier reply behind without having to clear it.
+// Each voice's position on each proposal. A voice replies to a wording and not to a proposal, so an
+// edit leaves every earlier reply behind without having to clear it.
 import ./journal { EntryId, Journal, ProposalNumber, VoiceId }
 import ./objections
 
@@ -177,7 +177,7 @@ pub fn without_yes(journal: Journal, wording: EntryId) -> List<VoiceId> {
 pub fn is_agreed(journal: Journal, proposal: Int) -> Bool {
   claim result == everyone_has_accepted(journal, proposal)
 
-  // However the proposal stood before, an edit reopens it.
+  // Whoever had accepted the proposal before, an edit reopens it.
   claim if journal.entries.last() is some(last)
       and last.act is :wording(edited, _)
       and edited == proposal {

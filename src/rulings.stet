@@ -1,5 +1,5 @@
 // What has become of the writer's own lines. Like a reply, a ruling is on a wording and not on a
-// proposal, so an edit leaves it behind.
+// proposal, so an edit leaves it behind. A decision is in force until it lapses.
 import ./journal { Entry, EntryId, Journal, ProposalNumber, was_asked_before }
 import ./proposals { is_latest_wording }
 
@@ -42,7 +42,7 @@ pub fn set_aside(journal: Journal) -> Set<EntryId> {
 
 // The entry is the writer's decision on the proposal. Up to `end`, the proposal hasn't been
 // reworded, objected to, given a condition or ruled on again, and no voice has joined.
-pub spec fn stands_until(journal: Journal, proposal: Int, id: Int, end: Int) -> Bool {
+pub spec fn is_in_force_until(journal: Journal, proposal: Int, id: Int, end: Int) -> Bool {
   id < end
     and journal.entries.get(id) is some(entry)
     and entry.act is :ruling(on, :decide)
@@ -58,26 +58,28 @@ pub spec fn stands_until(journal: Journal, proposal: Int, id: Int, end: Int) -> 
 }
 
 pub spec fn is_decided(journal: Journal, proposal: Int) -> Bool {
-  any id in 0..journal.entries.size { stands_until(journal, proposal, id, journal.entries.size) }
+  any id in 0..journal.entries.size {
+    is_in_force_until(journal, proposal, id, journal.entries.size)
+  }
 }
 
-// The entry is a decision that still stands, on any proposal.
-pub spec fn still_stands(journal: Journal, id: Int) -> Bool {
+// The entry is a decision that's still in force, on any proposal.
+pub spec fn is_in_force(journal: Journal, id: Int) -> Bool {
   journal.entries.get(id) is some(entry)
     and entry.act is :ruling(on, _)
     and journal.entries.get(on) is some(line)
     and line.act is :wording(proposal, _)
-    and stands_until(journal, proposal, id, journal.entries.size)
+    and is_in_force_until(journal, proposal, id, journal.entries.size)
 }
 
 spec fn is_wording_of(journal: Journal, proposal: Int, id: Int) -> Bool {
   journal.entries.get(id) is some(entry) and entry.act is :wording(number, _) and number == proposal
 }
 
-pub fn standing_decision(journal: Journal, proposal: ProposalNumber) -> EntryId? {
+pub fn decision_in_force(journal: Journal, proposal: ProposalNumber) -> EntryId? {
   claim (result is not none) == is_decided(journal, proposal)
   claim every id: EntryId {
-    (result == id) == stands_until(journal, proposal, id, journal.entries.size)
+    (result == id) == is_in_force_until(journal, proposal, id, journal.entries.size)
   }
 
   // The writer is never held to words that have changed or were set aside, that a voice hadn't
@@ -103,20 +105,20 @@ pub fn standing_decision(journal: Journal, proposal: ProposalNumber) -> EntryId?
 pub fn has_proposal_left(journal: Journal) -> Bool {
   aside = set_aside(journal)
   proposals.all(journal).any(
-    ((proposal, wording)) => standing_decision(journal, proposal) is none and not aside.has(wording)
+    ((proposal, wording)) => decision_in_force(journal, proposal) is none and not aside.has(wording)
   )
 }
 
-// The latest of the decisions that stand.
+// The latest of the decisions that are in force.
 pub fn latest_decision(journal: Journal) -> EntryId? {
-  claim if result is some(latest) { still_stands(journal, latest) }
+  claim if result is some(latest) { is_in_force(journal, latest) }
   claim every id in 0..journal.entries.size {
-    if still_stands(journal, id) { result is some(latest) and id <= latest }
+    if is_in_force(journal, id) { result is some(latest) and id <= latest }
   }
 
   for id, entry in reverse journal.entries {
     :ruling(on, :decide) = entry.act else continue
-    if standing_decision(journal, journal.proposal_of(on)) == id { return id }
+    if decision_in_force(journal, journal.proposal_of(on)) == id { return id }
   }
 
   none
@@ -127,7 +129,7 @@ pub fn newly_lapsed(journal: Journal) -> List<ProposalNumber> {
   claim every proposal: ProposalNumber {
     result.has(proposal)
       == (not is_decided(journal, proposal) and any id in 0..journal.entries.size {
-        stands_until(journal, proposal, id, journal.entries.size - 1)
+        is_in_force_until(journal, proposal, id, journal.entries.size - 1)
       })
   }
 
@@ -136,7 +138,7 @@ pub fn newly_lapsed(journal: Journal) -> List<ProposalNumber> {
   for proposal in 1..=journal.proposal_count() {
     if is_at_stake(journal, proposal, newest)
         and decision_before(journal, proposal, journal.entries.size - 1) is not none
-        and standing_decision(journal, proposal) is none {
+        and decision_in_force(journal, proposal) is none {
       lapsed.push(proposal)
     }
   }
@@ -144,9 +146,11 @@ pub fn newly_lapsed(journal: Journal) -> List<ProposalNumber> {
   lapsed
 }
 
-// The decision that stood when the journal had only this many entries.
+// The decision that was in force when the journal had only this many entries.
 fn decision_before(journal: Journal, proposal: ProposalNumber, size: Size) -> EntryId? {
-  claim every id: EntryId { (result == id) == stands_until(journal, proposal, id, size) }
+  claim every id: EntryId {
+    (result == id) == is_in_force_until(journal, proposal, id, size)
+  }
 
   last = try journal.entries[..size].find_last_where(entry => is_at_stake(journal, proposal, entry))
   if journal.entries[last].act is :ruling(_, :decide) { last } else { none }

@@ -18,7 +18,7 @@ fn decided() -> Journal {
 
 test "a decision lapses at an edit, a new objection or a setting aside, and says so once" {
   var journal = decided()
-  expect standing_decision(journal, 1) == 6 and newly_lapsed(journal).is_empty()
+  expect decision_in_force(journal, 1) == 6 and newly_lapsed(journal).is_empty()
 
   journal.record(
     each(
@@ -28,10 +28,10 @@ test "a decision lapses at an edit, a new objection or a setting aside, and says
       drops(0),
     )
   )
-  expect standing_decision(journal, 1) is none and newly_lapsed(journal) == [1]
+  expect decision_in_force(journal, 1) is none and newly_lapsed(journal) == [1]
 
   journal.record(proposes(tender, 1, "Go."))
-  expect standing_decision(journal, 1) is none and newly_lapsed(journal).is_empty()
+  expect decision_in_force(journal, 1) is none and newly_lapsed(journal).is_empty()
 }
 
 test "nothing else ends a decision" {
@@ -48,7 +48,7 @@ test "nothing else ends a decision" {
     drops(14),
   ] {
     journal.record(entry)
-    expect standing_decision(journal, 1) == 6 and newly_lapsed(journal).is_empty()
+    expect decision_in_force(journal, 1) == 6 and newly_lapsed(journal).is_empty()
   }
 }
 
@@ -60,10 +60,10 @@ test "only deciding again restores a decision" {
     (drops(0), responds(tender, 0, :revisit)),
   )
   for entry in [lapse, undoing] { journal.record(entry) }
-  expect standing_decision(journal, 1) is none
+  expect decision_in_force(journal, 1) is none
 
   journal.record(decides(0))
-  expect standing_decision(journal, 1) == 9
+  expect decision_in_force(journal, 1) == 9
 }
 
 test "every decision lapses when a voice joins, and is made again only once it has been asked" {
@@ -81,5 +81,5 @@ test "every decision lapses when a voice joins, and is made again only once it h
   expect newly_lapsed(journal).is_empty() and latest_decision(journal) is none
 
   journal.record(decides(8))
-  expect standing_decision(journal, 3) == 15 and standing_decision(journal, 1) is none
+  expect decision_in_force(journal, 3) == 15 and decision_in_force(journal, 1) is none
 }

@@ -1,5 +1,5 @@
-// Writes the conversation out as a script, followed by where things stand. The journal's own
-// remarks go in a heading, and a voice's words go on a line of their own, after a bar.
+// Writes the conversation out as a script, followed by a summary. The journal's own remarks go in a
+// heading, and a voice's words go on a line of their own, after a bar.
 import ./agenda
 import ./journal { EntryId, Journal, ProposalNumber, Response, VoiceId }
 import ./objections
@@ -12,7 +12,7 @@ pub fn text(journal: Journal) -> Text {
 
   // A conversation that was cut short says so.
   claim if agenda.next_turn(journal) is some(:opening(_) | :reply(_) | :reconsider(_)) {
-    result.ends_with("(It stops here, with more still to be heard.)\n\n" + standing(journal))
+    result.ends_with("(It stops here, with more still to be heard.)\n\n" + summary(journal))
   }
 
   var script = "A CHOIR OF ONE\n{journal.question}\nVoices: {journal.voices.join(", ")}\n\n"
@@ -27,7 +27,7 @@ pub fn text(journal: Journal) -> Text {
     script += "(It stops here, with more still to be heard.)\n\n"
   }
 
-  script + standing(journal)
+  script + summary(journal)
 }
 
 // The only place where words are shown as a voice's. Prompts replay lines through it too.
@@ -91,7 +91,7 @@ table verb(response: Response) -> Str {
   :revisit      => "asks to revisit"
 }
 
-pub fn standing(journal: Journal) -> Text {
+pub fn summary(journal: Journal) -> Text {
   decided = outcomes.decided(journal).map(wording => decided_proposal(journal, wording))
   agreed = outcomes.wordings(journal, :agreed).map(wording => agreed_proposal(journal, wording))
   var remaining = outcomes.wordings(journal, :open).map(wording => open_proposal(journal, wording))

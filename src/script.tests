@@ -91,7 +91,7 @@ test "an edit doesn't hide an unanswered objection to the old wording" {
     objects(cautious, 0, "Too soon."),
     proposes(restless, 1, "Go!"),
   ])
-  expect standing(journal).ends_with("    | Too soon.\n    Nobody has answered this.\n")
+  expect summary(journal).ends_with("    | Too soon.\n    Nobody has answered this.\n")
 }
 
 test "a voice that passed, or only withdrew its objection, isn't said to live with a proposal" {
@@ -122,7 +122,7 @@ test "a script that ends before an objector has stood or withdrawn says that it'
 }
 
 test "a journal with nothing in it says so" {
-  expect standing(journal_of([])) == "AGREED\n\nNothing.\n\nREMAINING DISAGREEMENTS\n\nNothing.\n"
+  expect summary(journal_of([])) == "AGREED\n\nNothing.\n\nREMAINING DISAGREEMENTS\n\nNothing.\n"
 }
 
 test "the writer's lines are numbered with the rest, in no voice's name" {
@@ -145,7 +145,7 @@ test "proposals that are set aside move to the end, and objections that grew out
     agrees(tender, 4),
   ])
   for entry in [drops(4), drops(0)] { journal.record(entry) }
-  expect standing(journal) == """
+  expect summary(journal) == """
     AGREED
 
     Nothing.
@@ -180,9 +180,9 @@ test "proposals that are set aside move to the end, and objections that grew out
 test "a proposal that's revisited comes back with every voice's position" {
   var journal = journal_of([proposes(restless, 1, "Go."), agrees(tender, 0), objects(cautious, 0)])
   journal.record(agrees(tender, 2))
-  before = standing(journal)
+  before = summary(journal)
   for entry in [drops(0), responds(tender, 0, :revisit)] { journal.record(entry) }
-  expect standing(journal) == before
+  expect summary(journal) == before
 }
 
 test "a decision comes first, names each voice that hasn't said yes, and hides no objection" {
@@ -196,9 +196,9 @@ test "a decision comes first, names each voice that hasn't said yes, and hides n
     proposes(tender, 2, "Tell Mum."),
   ])
   for voice in 0..3 { journal.record(agrees(voice, 6)) }
-  before = standing(journal)
+  before = summary(journal)
   for entry in [decides(6), decides(0)] { journal.record(entry) }
-  expect standing(journal) == """
+  expect summary(journal) == """
     DECIDED
 
     [1] Restless puts forward proposal 1:

@@ -218,7 +218,7 @@ fn refusal(
   claim (result is none) == may_rule(journal, ruling, proposal)
 
   if rulings.set_aside(journal).has(wording) { return :set_aside(proposal) }
-  if ruling is :decide and rulings.standing_decision(journal, proposal) is not none {
+  if ruling is :decide and rulings.decision_in_force(journal, proposal) is not none {
     return :already_decided(proposal)
   }
 

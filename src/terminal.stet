@@ -138,7 +138,7 @@ fn take_turn(edit reader: io.Reader, edit session: Session, turn: Turn) -> Bool 
           continue
         }
         :command(:help) => show("\n{prompts.help}")
-        :command(:status) => show("\n{script.standing(session.journal)}")
+        :command(:status) => show("\n{script.summary(session.journal)}")
         :command(:script) => show("\n{script.text(session.journal)}")
         :command(:rule(ruling, proposal)) => session.rule(ruling, proposal)
         :command(:join(name)) => session.join(name)
