@@ -172,7 +172,7 @@ pub fn Journal.record(edit self, take entry: Entry) {
 
 fn Journal.fits(self, entry: Entry) -> Bool {
   voice = entry.voice else return match entry.act {
-    :ruling(on, ruling) => @may_rule(on, ruling)
+    :ruling(on, ruling) => @ruling_fits(on, ruling)
     :arrival(name) => not is_name_taken(@voices, name)
     :statement(_) | :wording(_, _) | :response(_, _) => false
   }
@@ -188,7 +188,7 @@ fn Journal.fits(self, entry: Entry) -> Bool {
 
 // A session refuses more than this. It's here so that not even a file that was edited by hand can
 // hold a decision on words that a voice never heard.
-fn Journal.may_rule(self, on: EntryId, ruling: Ruling) -> Bool {
+fn Journal.ruling_fits(self, on: EntryId, ruling: Ruling) -> Bool {
   :wording(proposal, _) = (@entries.get(on) else return false).act else return false
   if @entries[on + 1..].any(later => later.act is :wording(edited, _) and edited == proposal) {
     return false

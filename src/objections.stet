@@ -117,7 +117,7 @@ pub fn is_withdrawn(journal: Journal, id: EntryId) -> Bool {
 
 // Says whether an objection still divides two voices. It does until either side withdraws its line,
 // or the voice that it was aimed at agrees with it. An objection to a wording isn't counted here,
-// since only its own voice's next reply to that proposal settles it.
+// since it remains until it's withdrawn or its own voice says yes (`proposals.still_objects`).
 pub fn is_dispute(journal: Journal, id: EntryId) -> Bool {
   claim result == still_divides(journal, id)
 

@@ -103,7 +103,7 @@ fn weigh_wording(journal: Journal, pairing: Pairing, proposal: Int) -> Text {
     :objects(remaining) =>
       speech(journal, wording) + indented(with_answers(journal, remaining[remaining.size - 1]))
     :accepts(_) | :undecided => if is_author {
-      script.open_proposal(journal, wording)
+      script.proposal_with_positions(journal, wording)
     } else {
       speech(journal, wording)
     }

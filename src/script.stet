@@ -94,13 +94,15 @@ table verb(response: Response) -> Str {
 pub fn summary(journal: Journal) -> Text {
   decided = outcomes.decided(journal).map(wording => decided_proposal(journal, wording))
   agreed = outcomes.wordings(journal, :agreed).map(wording => agreed_proposal(journal, wording))
-  var remaining = outcomes.wordings(journal, :open).map(wording => open_proposal(journal, wording))
+  var remaining =
+    outcomes.wordings(journal, :open).map(wording => proposal_with_positions(journal, wording))
   for id in outcomes.other_objections(journal) {
     :response(to, _) = journal.entries[id].act else panic("an objection is a response")
     remaining.push(speech(journal, to) + indented(open_objection(journal, id)))
   }
 
-  aside = outcomes.wordings(journal, :set_aside).map(wording => open_proposal(journal, wording))
+  aside =
+    outcomes.wordings(journal, :set_aside).map(wording => proposal_with_positions(journal, wording))
   var sections = List<Text>()
   if not decided.is_empty() { sections.push(section("DECIDED", decided)) }
   sections.push(section("AGREED", agreed))
@@ -137,7 +139,7 @@ fn agreed_proposal(journal: Journal, wording: EntryId) -> Text {
   shown
 }
 
-pub fn open_proposal(journal: Journal, wording: EntryId) -> Text {
+pub fn proposal_with_positions(journal: Journal, wording: EntryId) -> Text {
   var shown = speech(journal, wording)
   for voice in 0..journal.voices.size { shown += indented(stance(journal, voice, wording)) }
   shown

@@ -102,7 +102,7 @@ test "a voice that passed, or only withdrew its objection, isn't said to live wi
     responds(tender, 2, :withdraw),
     agrees(restless, 0),
   ])
-  expect open_proposal(journal, 0) == """
+  expect proposal_with_positions(journal, 0) == """
     [1] Restless puts forward proposal 1:
       | Go.
       Cautious hasn't decided.
