@@ -15,21 +15,18 @@ pub spec fn times_replied(journal: Journal, pairing: Pairing) -> Int {
   )
 }
 
-// How often the listener has replied to the speaker. A pass doesn't count, so dodging a voice keeps
-// that pairing at the front of the queue.
-pub fn reply_count(journal: Journal, listener: VoiceId, speaker: VoiceId) -> Int {
+// How often the listener has replied to the line's voice. A pass doesn't count, so dodging a voice
+// keeps that pairing at the front of the queue.
+pub fn reply_count(journal: Journal, pairing: Pairing) -> Int {
+  claim result == times_replied(journal, pairing)
+
+  speaker = journal.voice_of(pairing.line)
   journal.entries.count(
-    entry => entry.voice == listener
+    entry => entry.voice == pairing.listener
       and entry.act is :response(to, response)
       and response.is_reply()
       and journal.entries[to].voice == speaker
   )
-}
-
-pub fn familiarity(journal: Journal, pairing: Pairing) -> Int {
-  claim result == times_replied(journal, pairing)
-
-  reply_count(journal, pairing.listener, journal.voice_of(pairing.line))
 }
 
 // A tie goes to the first candidate.
@@ -42,7 +39,7 @@ pub fn most_avoided(journal: Journal, candidates: [Pairing]) -> Pairing? {
     }
   }
 
-  candidates.min_by(candidate => familiarity(journal, candidate))
+  candidates.min_by(candidate => reply_count(journal, candidate))
 }
 
 // Pairs the line with each voice but its own.

@@ -11,11 +11,11 @@ test "a line goes to the voice that has replied to its speaker least" {
 
 test "a pass leaves a pairing as avoided as it was" {
   journal = journal_of([says(cautious, "Stay."), responds(restless, 0, :pass)])
-  expect reply_count(journal, restless, cautious) == 0
+  expect reply_count(journal, Pairing { listener: restless, line: 0 }) == 0
 }
 
 test "being replied to isn't the same as replying" {
   journal = journal_of([says(cautious, "Stay."), agrees(restless, 0)])
-  expect reply_count(journal, restless, cautious) == 1
-  expect reply_count(journal, cautious, restless) == 0
+  expect reply_count(journal, Pairing { listener: restless, line: 0 }) == 1
+  expect reply_count(journal, Pairing { listener: cautious, line: 1 }) == 0
 }

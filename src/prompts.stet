@@ -63,7 +63,7 @@ pub fn for_turn(journal: Journal, turn: Turn) -> Text {
 fn hear_statement(journal: Journal, pairing: Pairing) -> Text {
   name = journal.voices[pairing.listener]
   speaker = journal.voices[journal.voice_of(pairing.line)]
-  reason = if pairings.familiarity(journal, pairing) == 0 {
+  reason = if pairings.reply_count(journal, pairing) == 0 {
     "you haven't replied to {speaker} yet. What"
   } else {
     "what"
