@@ -264,6 +264,5 @@ fn last_stand(journal: Journal, objection: EntryId) -> EntryId? {
 
 // The voice whose line was objected to.
 fn target_of(journal: Journal, objection: EntryId) -> VoiceId {
-  :response(to, _) = journal.entries[objection].act else panic("an objection is a response")
-  journal.voice_of(to)
+  journal.voice_of(objections.line_objected_to(journal, objection))
 }

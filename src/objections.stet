@@ -96,6 +96,11 @@ spec fn answers_until(journal: Journal, id: Int, objection: Int, end: Int) -> Bo
     }
 }
 
+pub fn line_objected_to(journal: Journal, objection: EntryId) -> EntryId {
+  :response(to, _) = journal.entries[objection].act else panic("an objection is a response")
+  to
+}
+
 pub fn last_answer_from(journal: Journal, voice: VoiceId, objection: EntryId) -> EntryId? {
   answers(journal, objection).filter(id => journal.entries[id].voice == voice).max()
 }

@@ -97,8 +97,8 @@ pub fn summary(journal: Journal) -> Text {
   var remaining =
     outcomes.wordings(journal, :open).map(wording => proposal_with_positions(journal, wording))
   for id in outcomes.other_objections(journal) {
-    :response(to, _) = journal.entries[id].act else panic("an objection is a response")
-    remaining.push(speech(journal, to) + indented(open_objection(journal, id)))
+    line = objections.line_objected_to(journal, id)
+    remaining.push(speech(journal, line) + indented(open_objection(journal, id)))
   }
 
   aside =
