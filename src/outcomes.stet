@@ -4,8 +4,9 @@ import ./objections { nobody_has_answered, still_divides }
 import ./proposals { everyone_has_accepted, is_latest_wording, still_objects }
 import ./rulings { is_decided, lies_aside }
 
-// Each proposal is in just one of these parts.
-pub type Part = agreed | open | set_aside
+// Each proposal is in just one of agreed, open and set_aside. It's in decided too while a decision
+// on it is in force.
+pub type Part = decided | agreed | open | set_aside
 
 // The current wordings of the part's proposals.
 pub fn wordings(journal: Journal, wanted: Part) -> List<EntryId> {
@@ -22,31 +23,13 @@ pub fn wordings(journal: Journal, wanted: Part) -> List<EntryId> {
     }
 
     belongs = match wanted {
+      :decided => rulings.decision_in_force(journal, proposal) is not none
       :agreed => not aside.has(wording) and proposals.is_agreed(journal, proposal)
       :open => not aside.has(wording) and not proposals.is_agreed(journal, proposal)
       :set_aside => aside.has(wording)
     }
 
     if belongs { found.push(wording) }
-  }
-
-  found
-}
-
-// The wordings on which a decision is in force. Each is also in one of the parts.
-pub fn decided(journal: Journal) -> List<EntryId> {
-  claim every id: EntryId { result.has(id) == is_decided_wording(journal, id) }
-
-  var found = List<EntryId>()
-  for done, (proposal, wording) in proposals.all(journal) {
-    invariant every id: EntryId {
-      found.has(id)
-        == (is_decided_wording(journal, id)
-          and journal.entries[id].act is :wording(number, _)
-          and number <= done)
-    }
-
-    if rulings.decision_in_force(journal, proposal) is not none { found.push(wording) }
   }
 
   found
@@ -105,17 +88,11 @@ spec fn is_proposal(journal: Journal, id: Int, wanted: Part) -> Bool {
     and entry.act is :wording(proposal, _)
     and is_latest_wording(journal, proposal, id)
     and match wanted {
+      :decided => is_decided(journal, proposal)
       :agreed => not lies_aside(journal, id) and everyone_has_accepted(journal, proposal)
       :open => not lies_aside(journal, id) and not everyone_has_accepted(journal, proposal)
       :set_aside => lies_aside(journal, id)
     }
-}
-
-spec fn is_decided_wording(journal: Journal, id: Int) -> Bool {
-  journal.entries.get(id) is some(entry)
-    and entry.act is :wording(proposal, _)
-    and is_latest_wording(journal, proposal, id)
-    and is_decided(journal, proposal)
 }
 
 spec fn remains_against_proposal(journal: Journal, id: Int) -> Bool {

@@ -92,7 +92,7 @@ table verb(response: Response) -> Str {
 }
 
 pub fn summary(journal: Journal) -> Text {
-  decided = outcomes.decided(journal).map(wording => decided_proposal(journal, wording))
+  decided = outcomes.wordings(journal, :decided).map(wording => decided_proposal(journal, wording))
   agreed = outcomes.wordings(journal, :agreed).map(wording => agreed_proposal(journal, wording))
   var remaining =
     outcomes.wordings(journal, :open).map(wording => proposal_with_positions(journal, wording))
