@@ -127,19 +127,7 @@ pub fn Session.rule(edit self, ruling: Ruling, proposal: ProposalNumber) {
   // It never gets past a voice that's waiting for an answer.
   claim if objections.oldest_unanswered(old @journal) is not none { fails }
 
-  // It gives no voice a yes, and takes away neither a yes nor an objection.
-  claim every voice in 0..@journal.voices.size {
-    every line in 0..size {
-      has_accepted(@journal, voice, line) == has_accepted(old @journal, voice, line)
-        and every id in 0..size {
-          still_objects(@journal, voice, line, id) == still_objects(old @journal, voice, line, id)
-        }
-    }
-  }
-
-  claim every id in 0..size {
-    still_divides(@journal, id) == still_divides(old @journal, id)
-  }
+  claim keeps_every_yes_and_objection(old @journal, @journal)
 
   wording = wording_of(@journal, proposal)
   if refusal(@journal, ruling, proposal, wording) is some(reason) { fail reason }
@@ -161,22 +149,9 @@ pub fn Session.join(edit self, name: Words) {
       and @journal.entries == old @journal.entries + [Entry { voice: none, act: :arrival(name) }]
   }
 
-  // It gives no voice a yes, and takes away neither a yes nor an objection. Nor does it bring back
-  // a question that was answered.
-  spec size = old @journal.entries.size
-  claim every voice in 0..@journal.voices.size {
-    every line in 0..size {
-      has_accepted(@journal, voice, line) == has_accepted(old @journal, voice, line)
-        and every id in 0..size {
-          still_objects(@journal, voice, line, id) == still_objects(old @journal, voice, line, id)
-        }
-    }
-  }
+  claim keeps_every_yes_and_objection(old @journal, @journal)
 
-  claim every id in 0..size {
-    still_divides(@journal, id) == still_divides(old @journal, id)
-  }
-
+  // It doesn't bring back a question that was answered.
   claim every pairing: Pairing {
     if pairing.listener < old @journal.voices.size {
       is_due(@journal, pairing) == is_due(old @journal, pairing)
@@ -185,7 +160,9 @@ pub fn Session.join(edit self, name: Words) {
 
   // The newcomer isn't taken to have agreed to anything.
   claim if succeeds {
-    every line in 0..size { not has_accepted(@journal, old @journal.voices.size, line) }
+    every line in 0..old @journal.entries.size {
+      not has_accepted(@journal, old @journal.voices.size, line)
+    }
   }
 
   if names.is_taken(@journal.voices, name) { fail journal.Problem.name_is_taken }
@@ -193,6 +170,21 @@ pub fn Session.join(edit self, name: Words) {
   entry = Entry { voice: none, act: :arrival(name) }
   @journal.record(entry) catch _ { panic("an arrival under a free name fits") }
   @quiet_voices = 0
+}
+
+// No voice gains or loses a yes or an objection, on any line that was there before.
+spec fn keeps_every_yes_and_objection(before: Journal, after: Journal) -> Bool {
+  size = before.entries.size
+  keeps_positions = every voice in 0..after.voices.size {
+    every line in 0..size {
+      has_accepted(after, voice, line) == has_accepted(before, voice, line)
+        and every id in 0..size {
+          still_objects(after, voice, line, id) == still_objects(before, voice, line, id)
+        }
+    }
+  }
+
+  keeps_positions and every id in 0..size { still_divides(after, id) == still_divides(before, id) }
 }
 
 // None of the refusals in NOTES.md applies.
