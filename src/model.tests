@@ -326,7 +326,7 @@ fn rows_starting(shown: Str, prefix: Str) -> List<Text> {
   shown.lines().map(row => "{row.trim()}").filter(row => row.starts_with(prefix))
 }
 
-fn Model.news(self) -> Text? {
+fn Model.announcement(self) -> Text? {
   last = try @lines.last()
   if last.newcomer is some(voice) { return "Voice{voice} has joined." }
   if last.proposal is some(number) {
@@ -518,16 +518,16 @@ fn Model.refusal(self, verb: Verb, number: Int) -> Refusal? {
 fn Model.follow(edit self, journal: Journal, line: Line) {
   was_decided = @proposals.map(proposal => proposal.decision is not none)
   @add(line)
-  expect prompts.news(journal) == @news()
 
-  var lapses = List<Text>()
+  var news = List<Text>()
+  if @announcement() is some(first) { news.push(first) }
   for index, had_decision in was_decided {
     if had_decision and @proposals[index].decision is none {
-      lapses.push("Your decision on proposal {index + 1} has lapsed.")
+      news.push("Your decision on proposal {index + 1} has lapsed.")
     }
   }
 
-  expect prompts.news_of_lapses(journal) == lapses
+  expect prompts.news(journal) == news
 }
 
 fn rule(edit session: Session, edit model: Model, verb: Verb, proposal: Int) {

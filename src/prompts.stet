@@ -142,8 +142,15 @@ fn with_answers(journal: Journal, objection: EntryId) -> Text {
   shown
 }
 
-// What the newest entry has changed, if that isn't plain from the next question.
-pub fn news(journal: Journal) -> Text? {
+// What the newest entry has changed, a line for each thing. The decisions that it ended come last.
+pub fn news(journal: Journal) -> List<Text> {
+  lapses = rulings.newly_lapsed(journal)
+    .map(proposal => "Your decision on proposal {proposal} has lapsed.")
+  if announcement(journal) is some(first) { [first] + lapses } else { lapses }
+}
+
+// What the newest entry has done, if that isn't plain from the next question.
+fn announcement(journal: Journal) -> Text? {
   // Agreement is announced exactly when a yes leaves every voice accepting the current wording.
   claim if journal.entries.last() is some(last) and last.act is :response(to, response) {
     if response is :agree(_)
@@ -180,11 +187,6 @@ pub fn news(journal: Journal) -> Text? {
     :ruling(on, :drop) => "Proposal {journal.proposal_of(on)} is set aside. To bring it back, a voice can reword or revisit it."
     :arrival(name) => "{name} has joined."
   }
-}
-
-// These follow any other news of the newest entry.
-pub fn news_of_lapses(journal: Journal) -> List<Text> {
-  rulings.newly_lapsed(journal).map(proposal => "Your decision on proposal {proposal} has lapsed.")
 }
 
 pub fn for_refusal(journal: Journal, refusal: Refusal) -> Text {

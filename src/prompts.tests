@@ -82,15 +82,15 @@ test "agreement is announced when the last voice accepts, and can be revisited" 
   var journal = proposed()
   for voice in [cautious, tender] {
     journal.record(agrees(voice, 3))
-    expect news(journal) is none
+    expect news(journal).is_empty()
   }
 
   expect next_prompt(journal).contains("Restless, these are your words.")
   journal.record(agrees(restless, 3))
-  expect news(journal) is some(text) and text.starts_with("Proposal 1 is agreed")
+  expect news(journal) is [text] and text.starts_with("Proposal 1 is agreed")
 
   journal.record(responds(tender, 3, :revisit))
-  expect news(journal) is none
+  expect news(journal).is_empty()
   expect next_prompt(journal).contains("Tender, can you still live with proposal 1?")
 }
 
@@ -100,19 +100,20 @@ test "the author's yes isn't announced as agreement when another voice passed" {
     journal.record(entry)
   }
 
-  expect news(journal) is none
+  expect news(journal).is_empty()
 }
 
 test "each ruling is announced, and so is a decision that lapses" {
   var journal = proposed()
   for voice in 0..3 { journal.record(agrees(voice, 3)) }
   journal.record(decides(3))
-  expect news(journal) == "You've decided on proposal 1." and news_of_lapses(journal).is_empty()
+  expect news(journal) == ["You've decided on proposal 1."]
 
   journal.record(drops(3))
-  expect news(journal)
-    == "Proposal 1 is set aside. To bring it back, a voice can reword or revisit it."
-  expect news_of_lapses(journal) == ["Your decision on proposal 1 has lapsed."]
+  expect news(journal) == [
+    "Proposal 1 is set aside. To bring it back, a voice can reword or revisit it.",
+    "Your decision on proposal 1 has lapsed.",
+  ]
 }
 
 test "the decided wording is replayed only to an objector that's asked because of it" {

@@ -114,8 +114,7 @@ pub fn converse<E>(
     if not take_turn(edit reader, edit session, turn) { return }
     if session.journal.entries.size > size_before {
       save(session.journal)
-      var news = prompts.news_of_lapses(session.journal)
-      if prompts.news(session.journal) is some(first) { news.insert(0, first) }
+      news = prompts.news(session.journal)
       if not news.is_empty() { show("\n{news.join("\n")}") }
     }
   }
