@@ -36,6 +36,7 @@ pub const help: Str = """
   """
 
 const reply_choices: Str = "agree [WORDS], object WORDS, condition WORDS or pass"
+const choices_with_position: Text = "{reply_choices} to stay as you are"
 
 pub fn for_turn(journal: Journal, turn: Turn) -> Text {
   name = journal.voices[turn.voice(journal)]
@@ -43,7 +44,8 @@ pub fn for_turn(journal: Journal, turn: Turn) -> Text {
     :opening(_) => "{name}, where do you stand? Write a line in your own words.\n"
     :reply(pairing) => match journal.entries[pairing.line].act {
       :statement(_) => hear_statement(journal, pairing)
-      :wording(proposal, _) => weigh_wording(journal, pairing, proposal)
+      :wording(proposal, _) =>
+        recall_objection(journal, pairing) + weigh_wording(journal, pairing, proposal)
       :response(to, _) => hear_objection(journal, pairing, to)
       :ruling(_, _) | :arrival(_) => panic("nobody is asked about the writer's line")
     }
@@ -96,28 +98,47 @@ fn hear_objection(journal: Journal, pairing: Pairing, objected_to: EntryId) -> T
 fn weigh_wording(journal: Journal, pairing: Pairing, proposal: Int) -> Text {
   Pairing { listener, line: wording } = pairing
   position = proposals.position(journal, listener, wording)
-  is_author = journal.entries[wording].voice == listener
-  earlier = proposals.objection_before_edit(journal, listener, wording)
-  var replay = earlier.map(objection => with_answers(journal, objection)) else ""
-  replay += match position {
-    :objects(remaining) =>
-      speech(journal, wording) + indented(with_answers(journal, remaining[remaining.size - 1]))
-    :accepts(_) | :undecided => if is_author {
-      script.proposal_with_positions(journal, wording)
-    } else {
-      speech(journal, wording)
-    }
+  (replay, question, choices): (Text, Text, Str) = match position {
+    :objects(remaining) => (
+      speech(journal, wording) + indented(with_answers(journal, remaining[remaining.size - 1])),
+      "you've been answered. Can you live with proposal {proposal} now?",
+      choices_with_position,
+    )
+    :accepts(_) => (
+      replay_wording(journal, pairing),
+      "can you still live with proposal {proposal}?",
+      choices_with_position,
+    )
+    :undecided if is_author(journal, pairing) => (
+      replay_wording(journal, pairing),
+      "these are your words. Can you live with them yourself?",
+      reply_choices,
+    )
+    :undecided =>
+      (replay_wording(journal, pairing), "can you live with proposal {proposal}?", reply_choices)
   }
 
-  question: Text = match position {
-    :objects(_) => "you've been answered. Can you live with proposal {proposal} now?"
-    :accepts(_) => "can you still live with proposal {proposal}?"
-    :undecided if is_author => "these are your words. Can you live with them yourself?"
-    :undecided => "can you live with proposal {proposal}?"
-  }
+  "{replay}{journal.voices[listener]}, {question}\n({choices})\n"
+}
 
-  effect_of_pass = if position is :undecided { "" } else { " to stay as you are" }
-  "{replay}{journal.voices[listener]}, {question}\n({reply_choices}{effect_of_pass})\n"
+// A voice that objected to an earlier wording hears how that was answered before it's asked again.
+fn recall_objection(journal: Journal, pairing: Pairing) -> Text {
+  objection =
+    proposals.objection_before_edit(journal, pairing.listener, pairing.line) else return ""
+  with_answers(journal, objection)
+}
+
+// The author is also shown each voice's position.
+fn replay_wording(journal: Journal, pairing: Pairing) -> Text {
+  if is_author(journal, pairing) {
+    script.proposal_with_positions(journal, pairing.line)
+  } else {
+    speech(journal, pairing.line)
+  }
+}
+
+fn is_author(journal: Journal, pairing: Pairing) -> Bool {
+  journal.voice_of(pairing.line) == pairing.listener
 }
 
 fn reconsider_objection(journal: Journal, objection: EntryId) -> Text {
