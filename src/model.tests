@@ -26,6 +26,14 @@ type Verb =
   | drop
   | join
 
+fn Verb.is_objection(self) -> Bool { self is :object | :condition }
+
+// A reply answers a line, one way or another. A pass isn't one.
+fn Verb.is_reply(self) -> Bool { self is :agree or @is_objection() }
+
+// In these sessions, every `agree` has words too.
+fn Verb.has_words(self) -> Bool { @is_reply() or self is :say | :propose | :reword }
+
 type VoiceCount = Int where 2 <= it <= 5
 
 // Line n's words are "words n.", so any that are shown can be traced to the voice that typed them.
@@ -46,14 +54,12 @@ type Model {
   voice_count: Int,
   lines: List<Line> = [],
   proposals: List<Proposal> = [],
-  unanswered: List<Int> = [],
-  disputes: List<Int> = [],
-  asked: Set<(Int, Int)> = Set(),   // A voice, and a line that it has replied to or passed on.
-  passed: Set<(Int, Int)> = Set(),  // The same, for passes alone.
+  disputes: List<Int> = [],  // The objections that remain, but not to a wording.
+  replies: Map<Int, List<Int>> = Map(),  // From a line to all the replies to it, oldest first.
+  reply_counts: Map<(Int, Int), Int> = Map(),  // From a listener and a speaker.
+  passed: Set<(Int, Int)> = Set(),  // A voice, and a line that it has passed on.
   dodged: Set<(Int, Int)> = Set(),  // The same, for passes since the objector last stood by it.
-  replies: Map<(Int, Int), Int> = Map(),
   withdrawn: Set<Int> = Set(),
-  newly_answered: Set<Int> = Set(),  // Lines that were replied to since their voice stood by them.
   last_stands: Map<Int, Int> = Map(),
   opened: Set<Int> = Set(),
   last_voice: Int = 0,
@@ -88,70 +94,34 @@ fn Model.add(edit self, line: Line) {
   match line.verb {
     :agree | :object | :condition => @add_reply(id, about)
     :pass => {
-      @asked.add((line.voice, about))
       @passed.add((line.voice, about))
       @dodged.add((line.voice, about))
     }
     :stand => {
       @last_stands[about] = id
       @dodged.retain(((_, dodged)) => dodged != about)
-      @newly_answered.retain(other => other != about)
     }
     :withdraw => {
       @withdrawn.add(about)
-      @unanswered.retain(other => other != about)
       @disputes.retain(other => other != about and @lines[other].about != about)
       for edit each_proposal in @proposals {
         each_proposal.objections.retain(other => other != about)
       }
-
-      @forget_answer(about)
     }
     :say | :propose | :reword | :revisit | :decide | :drop | :join => {}
   }
 }
 
-// The answers to an objection that haven't been withdrawn.
-fn Model.answers(self, objection: Int) -> List<Int> {
-  List
-    .filled_by(@lines.size, id => id)
-    .filter(
-      id => @lines[id].about == objection and has_words(@lines[id].verb) and not @withdrawn.has(id)
-    )
-}
-
-// A withdrawn answer counts as never given, except in `replies`.
-fn Model.forget_answer(edit self, answer: Int) {
-  voice = @lines[answer].voice
-  objection = @lines[answer].about else panic("no target")
-  if @lines[objection].verb is not :object | :condition { return }
-
-  left = @answers(objection)
-  if not @passed.has((voice, objection)) and left.all(id => @lines[id].voice != voice) {
-    @asked.retain(pair => pair != (voice, objection))
-  }
-
-  last_stand = @last_stands.get(objection) else objection
-  if left.all(id => id < last_stand) { @newly_answered.retain(other => other != objection) }
-  if left.is_empty() and not @withdrawn.has(objection) {
-    @unanswered.push(objection)
-    @unanswered.sort()
-  }
-}
-
 fn Model.add_reply(edit self, id: Int, about: Int) {
   Line { voice, verb, .. } = @lines[id]
-  @asked.add((voice, about))
-  @newly_answered.add(about)
-  @replies.increment((voice, @lines[about].voice))
-  @unanswered.retain(other => other != about)
+  @replies.get_or_insert(about, []).push(id)
+  @reply_counts.increment((voice, @lines[about].voice))
   if verb is :agree {
     if @lines[about].about is some(target) and @lines[target].voice == voice {
       @disputes.retain(other => other != about)
     }
-  } else {
-    @unanswered.push(id)
-    if @lines[about].verb is not :propose | :reword { @disputes.push(id) }
+  } else if @lines[about].verb is not :propose | :reword {
+    @disputes.push(id)
   }
 
   for edit proposal in @proposals {
@@ -166,6 +136,32 @@ fn Model.add_reply(edit self, id: Int, about: Int) {
   }
 }
 
+// The replies that count. An answer to an objection counts as never given once it's withdrawn, but
+// a voice that withdraws its objection to any other line has still heard that line.
+fn Model.answers(self, line: Int) -> List<Int> {
+  replies = @replies.get(line) else return []
+  replies.filter(id => not (@lines[line].verb.is_objection() and @withdrawn.has(id)))
+}
+
+fn Model.is_waiting(self, id: Int) -> Bool {
+  @lines[id].verb.is_objection() and not @withdrawn.has(id) and @answers(id).is_empty()
+}
+
+// Oldest first.
+fn Model.unanswered(self) -> List<Int> { @line_ids().filter(id => @is_waiting(id)) }
+
+fn Model.has_heard(self, voice: Int, line: Int) -> Bool {
+  @passed.has((voice, line)) or @answers(line).any(id => @lines[id].voice == voice)
+}
+
+// The objection has been answered since it was made, or since its voice last stood by it.
+fn Model.is_newly_answered(self, objection: Int) -> Bool {
+  since = @last_stands.get(objection) else objection
+  @answers(objection).any(id => id > since)
+}
+
+fn Model.line_ids(self) -> List<Int> { List.filled_by(@lines.size, id => id) }
+
 fn Model.latest_objection(self, proposal: Proposal, voice: Int) -> Int? {
   proposal.objections.last_where(id => @lines[id].voice == voice)
 }
@@ -177,7 +173,7 @@ fn Model.listing(self, proposal: Proposal) -> List<Int> {
 }
 
 fn Model.reply_count(self, listener: Int, line: Int) -> Int {
-  @replies.get((listener, @lines[line].voice)) else 0
+  @reply_counts.get((listener, @lines[line].voice)) else 0
 }
 
 fn Model.others(self, line: Int) -> List<Int> {
@@ -209,7 +205,7 @@ fn Model.has_last_word(self, objection: Int) -> Bool {
 
 // The order of questions in NOTES.md.
 fn Model.next_turn(self) -> Turn? {
-  if @unanswered.first() is some(line) {
+  if @unanswered().first() is some(line) {
     listener = @others(line)
         .filter(voice => not @dodged.has((voice, line)))
         .min_by(voice => (@reply_count(voice, line), voice != @target(line), voice))
@@ -224,14 +220,14 @@ fn Model.next_turn(self) -> Turn? {
   var objections = List<(Int, Int)>(), statements = List<(Int, Int)>()
   for id, line in @lines {
     for voice in @others(id) {
-      if @asked.has((voice, id)) or @withdrawn.has(id) { continue }
+      if @has_heard(voice, id) or @withdrawn.has(id) { continue }
       if line.verb is :say { statements.push((voice, id)) }
-      if line.verb is :object | :condition and voice == @target(id) { objections.push((voice, id)) }
+      if line.verb.is_objection() and voice == @target(id) { objections.push((voice, id)) }
     }
   }
 
   if @ask(objections) is some(turn) { return turn }
-  if @disputes.last_where(id => @newly_answered.has(id) or @has_last_word(id)) is some(id) {
+  if @disputes.last_where(id => @is_newly_answered(id) or @has_last_word(id)) is some(id) {
     return :reconsider(id)
   }
 
@@ -252,7 +248,7 @@ fn Model.check_turn(self, turn: Turn?) {
   expect turn == @next_turn()
 
   // The rules that matter most are also checked apart from that order.
-  if @unanswered.first() is some(objection) {
+  if @unanswered().first() is some(objection) {
     askable = @others(objection).filter(voice => not @dodged.has((voice, objection)))
     if askable.is_empty() {
       expect turn is some(:reconsider(id)) and id == objection
@@ -267,7 +263,7 @@ fn Model.check_turn(self, turn: Turn?) {
 
   for id, line in @lines {
     for voice in @others(id) {
-      if @asked.has((voice, id)) { continue }
+      if @has_heard(voice, id) { continue }
       if line.verb is :say and turn is some(:reply(chosen)) and @lines[chosen.line].verb is :say {
         expect @reply_count(chosen.listener, chosen.line) <= @reply_count(voice, id)
       }
@@ -346,8 +342,8 @@ fn Model.announcement(self) -> Text? {
 // A prompt makes each of its remarks about the conversation only when it's true.
 fn Model.check_remarks(self, prompt: Str, turn: Turn, voice: Int, about: Int) {
   Line { voice: speaker, verb, .. } = @lines[about]
-  is_waiting = @unanswered.has(about)
-  is_asked_to_answer = turn is :reply(_) and verb is :object | :condition
+  is_waiting = @is_waiting(about)
+  is_asked_to_answer = turn is :reply(_) and verb.is_objection()
   proposal = @proposals.first_where(proposal => proposal.wording == about)
   has_accepted = proposal is some(asked) and asked.accepted.has(voice)
   has_objected = proposal is some(asked) and @latest_objection(asked, voice) is not none
@@ -357,7 +353,7 @@ fn Model.check_remarks(self, prompt: Str, turn: Turn, voice: Int, about: Int) {
   expect prompt.contains("Voice{speaker} is waiting for") == (is_asked_to_answer and is_waiting)
   expect prompt.contains("this was meant for you") == (is_asked_to_answer and not is_waiting)
   expect prompt.contains("nobody has answered you") == (turn is :reconsider(_) and is_waiting)
-  is_last_word = turn is :reconsider(_) and not is_waiting and not @newly_answered.has(about)
+  is_last_word = turn is :reconsider(_) and not is_waiting and not @is_newly_answered(about)
   expect prompt.contains("you've been answered")
     == (has_objected or (turn is :reconsider(_) and not is_waiting and not is_last_word))
   expect prompt.contains("has been decided on") == is_last_word
@@ -390,14 +386,14 @@ fn Model.replay(self, proposal: Proposal, voice: Int) -> List<Int> {
   wording = @lines[proposal.wording]
   latest_reply = @lines.find_last_where(
     line => line.voice == voice
-      and has_words(line.verb)
+      and line.verb.is_reply()
       and line.about is some(about)
       and @lines[about].proposal == wording.proposal
   )
 
   var shown = List<Int>()
   if latest_reply is some(reply)
-      and @lines[reply].verb is :object | :condition
+      and @lines[reply].verb.is_objection()
       and @lines[reply].about != proposal.wording
       and not @withdrawn.has(reply) {
     shown += [reply] + @answers(reply)
@@ -460,9 +456,8 @@ fn Model.check_script(self, journal: Journal) {
   expect conversation.contains("\nVoices: {names.join(", ")}\n")
   @check_decided(decided)
   @check_set_aside(aside)
-  expect @quoted_lines(conversation)
-    == List.filled_by(@lines.size, id => id).filter(id => has_words(@lines[id].verb))
-  expect rows_starting(conversation, "[") == List.filled_by(@lines.size, id => @heading(id))
+  expect @quoted_lines(conversation) == @line_ids().filter(id => @lines[id].verb.has_words())
+  expect rows_starting(conversation, "[") == @line_ids().map(id => @heading(id))
   expect conversation.contains("(It stops here") == (@next_turn() is not (none | some(:floor(_))))
 
   var expected_agreed = List<Int>()
@@ -484,21 +479,17 @@ fn Model.check_script(self, journal: Journal) {
 
   for id, line in @lines {
     if @proposals.any(proposal => proposal.objections.has(id)) { continue }
-    if @unanswered.has(id) or @disputes.has(id) {
+    if @is_waiting(id) or @disputes.has(id) {
       expected_remaining += [line.about else panic("no target"), id]
     }
   }
 
   expect @quoted_lines(agreed) == expected_agreed
   expect @quoted_lines(remaining) == expected_remaining
-  expect bottom.count("Nobody has answered this.") == @unanswered.size
-  expect @unanswered.all(id => bottom.contains("| words {id}.\n    Nobody has answered this.\n"))
+  expect bottom.count("Nobody has answered this.") == @unanswered().size
+  expect @unanswered().all(id => bottom.contains("| words {id}.\n    Nobody has answered this.\n"))
   expect rows_starting(remaining, "Voice") == expected_stances
   expect not remaining.contains("Every voice")
-}
-
-fn has_words(verb: Verb) -> Bool {
-  verb is :agree | :object | :condition | :say | :propose | :reword
 }
 
 // The ticket's reasons for refusing a ruling on a proposal that exists, in its order.
@@ -506,7 +497,7 @@ fn Model.refusal(self, verb: Verb, number: Int) -> Refusal? {
   proposal = @proposals[number - 1]
   if proposal.is_aside { return :set_aside(number) }
   if verb is :decide and proposal.decision is not none { return :already_decided(number) }
-  if @unanswered.first() is some(oldest) { return :waiting(@lines[oldest].voice) }
+  if @unanswered().first() is some(oldest) { return :waiting(@lines[oldest].voice) }
   for voice in 0..@voice_count {
     if verb is :decide and not proposal.settled.has(voice) { return :still_to_ask(voice, number) }
   }
@@ -577,16 +568,16 @@ fn play(edit session: Session, edit model: Model, turn: Turn, verb: Verb, propos
     model.check_remarks(prompt, turn, voice, line)
 
     // An objection is replayed with every answer that hasn't been withdrawn, and with no other.
-    if model.lines[line].verb is :object | :condition {
+    if model.lines[line].verb.is_objection() {
       expect quoted.filter(id => model.lines[id].about == line) == model.answers(line)
     }
   }
 
   expect prompts.warning_before_end(session.journal).map(warning => "{warning.cut(' ').0}")
-    == model.unanswered.first().map(id => "Voice{model.lines[id].voice}")
+    == model.unanswered().first().map(id => "Voice{model.lines[id].voice}")
 
   number = if verb is :reword | :revisit { " {proposal}" } else { "" }
-  words = if has_words(verb) { " words {model.lines.size}." } else { "" }
+  words = if verb.has_words() { " words {model.lines.size}." } else { "" }
   is_allowed = match verb {
     :agree | :object | :condition => turn is :reply(_)
     :pass => turn is :reply(_) | :floor(_)
