@@ -339,6 +339,30 @@ fn Model.announcement(self) -> Text? {
   "Proposal {index + 1} is agreed: every voice can live with it. Go on, or /end for the script."
 }
 
+fn Model.check_prompt(self, journal: Journal, turn: Turn) {
+  (voice, about) = @question(turn)
+  prompt = prompts.for_turn(journal, turn)
+  expect prompt.lines().any(row => row.starts_with("Voice{voice}, "))
+  expect prompt.ends_with("\n(or as yourself: /decide N or /drop N)\n")
+    == (turn is :floor(_) and @proposals.any(left => left.decision is none and not left.is_aside))
+
+  quoted = @quoted_lines(prompt)
+  line = about else return
+  expect quoted.has(line)
+  @check_remarks(prompt, turn, voice, line)
+
+  // An objection is replayed with every answer that hasn't been withdrawn, and with no other.
+  if @lines[line].verb.is_objection() {
+    expect quoted.filter(id => @lines[id].about == line) == @answers(line)
+  }
+}
+
+// The warning names the voice that has waited longest, and there's none if no voice is waiting.
+fn Model.check_warning_before_end(self, journal: Journal) {
+  expect prompts.warning_before_end(journal).map(warning => "{warning.cut(' ').0}")
+    == @unanswered().first().map(id => "Voice{@lines[id].voice}")
+}
+
 // A prompt makes each of its remarks about the conversation only when it's true.
 fn Model.check_remarks(self, prompt: Str, turn: Turn, voice: Int, about: Int) {
   Line { voice: speaker, verb, .. } = @lines[about]
@@ -492,7 +516,41 @@ fn Model.check_script(self, journal: Journal) {
   expect not remaining.contains("Every voice")
 }
 
-// The ticket's reasons for refusing a ruling on a proposal that exists, in its order.
+// The voice whose turn it is, and any line that it's asked about.
+fn Model.question(self, turn: Turn) -> (Int, Int?) {
+  match turn {
+    :opening(voice) | :floor(voice) => (voice, none)
+    :reply(pairing) => (pairing.listener, pairing.line)
+    :reconsider(objection) => (@lines[objection].voice, objection)
+  }
+}
+
+// The moves that README.md offers on each turn.
+fn Model.allows(self, turn: Turn, verb: Verb, proposal: Int) -> Bool {
+  match verb {
+    :agree | :object | :condition => turn is :reply(_)
+    :pass => turn is :reply(_) | :floor(_)
+    :stand | :withdraw => turn is :reconsider(_)
+    :say | :propose => true
+    :reword | :revisit => proposal <= @proposals.size
+    :decide | :drop | :join => panic("the writer's lines aren't moves")
+  }
+}
+
+// The line that a move adds. A pass on the open floor adds none.
+fn Model.line_for(self, turn: Turn, verb: Verb, proposal: Int) -> Line? {
+  (voice, about) = @question(turn)
+  match verb {
+    :pass if turn is :floor(_) => none
+    :say => Line { voice, verb, about: none, proposal: none }
+    :propose => Line { voice, verb, about: none, proposal: @proposals.size + 1 }
+    :reword => Line { voice, verb, about: none, proposal }
+    :revisit => Line { voice, verb, about: @proposals[proposal - 1].wording, proposal: none }
+    else => Line { voice, verb, about, proposal: none }
+  }
+}
+
+// The reasons in NOTES.md for refusing a ruling on a proposal that exists, in their order.
 fn Model.refusal(self, verb: Verb, number: Int) -> Refusal? {
   proposal = @proposals[number - 1]
   if proposal.is_aside { return :set_aside(number) }
@@ -549,64 +607,22 @@ fn join(edit session: Session, edit model: Model) {
   model.follow(session.journal, line)
 }
 
-// Types the move if the turn allows it, and otherwise checks that it's refused.
+// Types the move, which has to be refused unless the model allows it.
 fn play(edit session: Session, edit model: Model, turn: Turn, verb: Verb, proposal: Int) {
-  (voice, about): (Int, Int?) = match turn {
-    :opening(voice) | :floor(voice) => (voice, none)
-    :reply(pairing) => (pairing.listener, pairing.line)
-    :reconsider(objection) => (model.lines[objection].voice, objection)
-  }
-
-  prompt = prompts.for_turn(session.journal, turn)
-  expect prompt.lines().any(row => row.starts_with("Voice{voice}, "))
-  expect prompt.ends_with("\n(or as yourself: /decide N or /drop N)\n")
-    == (turn is :floor(_)
-      and model.proposals.any(left => left.decision is none and not left.is_aside))
-  quoted = model.quoted_lines(prompt)
-  if about is some(line) {
-    expect quoted.has(line)
-    model.check_remarks(prompt, turn, voice, line)
-
-    // An objection is replayed with every answer that hasn't been withdrawn, and with no other.
-    if model.lines[line].verb.is_objection() {
-      expect quoted.filter(id => model.lines[id].about == line) == model.answers(line)
-    }
-  }
-
-  expect prompts.warning_before_end(session.journal).map(warning => "{warning.cut(' ').0}")
-    == model.unanswered().first().map(id => "Voice{model.lines[id].voice}")
-
   number = if verb is :reword | :revisit { " {proposal}" } else { "" }
   words = if verb.has_words() { " words {model.lines.size}." } else { "" }
-  is_allowed = match verb {
-    :agree | :object | :condition => turn is :reply(_)
-    :pass => turn is :reply(_) | :floor(_)
-    :stand | :withdraw => turn is :reconsider(_)
-    :say | :propose => true
-    :reword | :revisit => proposal <= model.proposals.size
-    :decide | :drop => return rule(edit session, edit model, verb, proposal)
-    :join => panic("a voice joins between the turns")
-  }
-
   move = moves.parse("{verb.name}{number}{words}")
-  if not is_allowed {
+  if not model.allows(turn, verb, proposal) {
     expect session.play(move) fails _
     return
   }
 
   _ = session.play(move)
-  if verb is :pass and turn is :floor(_) {
+  if model.line_for(turn, verb, proposal) is some(line) {
+    model.follow(session.journal, line)
+  } else {
     model.quiet_voices += 1
-    return
   }
-
-  model.follow(session.journal, match verb {
-    :say => Line { voice, verb, about: none, proposal: none }
-    :propose => Line { voice, verb, about: none, proposal: model.proposals.size + 1 }
-    :reword => Line { voice, verb, about: none, proposal }
-    :revisit => Line { voice, verb, about: model.proposals[proposal - 1].wording, proposal: none }
-    else => Line { voice, verb, about, proposal: none }
-  })
 }
 
 const turn_verbs: List<Verb> = Verb.all.filter(verb => verb is not :join)
@@ -628,6 +644,15 @@ const likely_verbs: List<Verb> = [
 // With these, arguments run deep and are then taken back.
 const quarrel_verbs: List<Verb> = [:agree, :object, :object, :pass, :pass, :pass, :stand, :withdraw]
 
+// Moves are drawn at random until this step, and from then on the voices only pass and withdraw. It
+// leaves time for a few proposals, decisions and arrivals. Each check reads the whole conversation,
+// so longer sessions would mean fewer of them.
+const winding_down_step = 70
+
+// A session that gets this far is taken to be going in circles. Of 15,000 that were drawn, none
+// took 240 steps.
+const max_steps = 400
+
 test "a session keeps every rule, and can always be brought to its end" (
   seed: u32,
   voice_count: VoiceCount,
@@ -642,28 +667,37 @@ test "a session keeps every rule, and can always be brought to its end" (
   var step = 0
   while session.turn() is some(turn) {
     step += 1
-    expect step < 400
+    expect step < max_steps
     model.check_turn(turn)
+    model.check_prompt(session.journal, turn)
+    model.check_warning_before_end(session.journal)
+
+    is_lively = step < winding_down_step
     verb: Verb = match turn {
       :opening(_) => :say
-      _ if step < 70 => rng.choice(if rng.below(3) == 0 { turn_verbs[..] } else { usual_verbs[..] })
+      _ if is_lively => rng.choice(if rng.below(3) == 0 { turn_verbs[..] } else { usual_verbs[..] })
         else panic("no verbs")
       :reconsider(_) => :withdraw
       else => :pass
     }
 
-    play(edit session, edit model, turn, verb, 1 + rng.below(2))
+    proposal = 1 + rng.below(2)
+    if verb is :decide | :drop {
+      rule(edit session, edit model, verb, proposal)
+    } else {
+      play(edit session, edit model, turn, verb, proposal)
+    }
 
     // A decision is only allowed at a few moments, so it's also tried between the turns.
     if voice_count <= model.lines.size
-        and step < 70
+        and is_lively
         and session.turn() is not none
         and rng.below(4) == 0 {
       rule(edit session, edit model, :decide, 1 + rng.below(3))
     }
 
     if model.voice_count < voice_count + late_voices
-        and step < 70
+        and is_lively
         and session.turn() is not none
         and rng.below(25) == 0 {
       join(edit session, edit model)
