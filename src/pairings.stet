@@ -4,7 +4,7 @@ import ./journal { EntryId, Journal, VoiceId }
 // A line, and a voice that it could be replayed to.
 pub data Pairing { listener: VoiceId, line: EntryId }
 
-// The rule in NOTES.md's terms: the fewer times, the more the pairing has been avoided.
+// The rule in README.md's terms: the fewer times, the more the pairing has been avoided.
 pub spec fn times_replied(journal: Journal, pairing: Pairing) -> Int {
   line = journal.entries.get(pairing.line) else return 0
   journal.entries.count(
