@@ -134,8 +134,8 @@ NOTES.md has the finer rules, such as the order of the questions and when an obj
 ## What's proved
 The proofs cover what the journal records, what it asks next, what it counts as agreed, decided or
 remaining, and how some lines are worded. They begin once your line has been read as a move or a
-command, and they end before anything is printed or saved. The next section lists all that they
-leave out.
+command, and they end before anything is printed or saved. The next section lists the parts that
+are only tested.
 
 ### Your words
 - **No words are put in a voice's mouth.** A move is recorded just as it was given, for the voice
